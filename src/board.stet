@@ -25,6 +25,21 @@ pub data Page { name: Text, grid: Grid, cells: List<Cell?> }
 // A button in `pins` is pinned on every page that has it.
 pub data Board { pins: List<Button>, pages: List<Page> } where is_complete(pages)
 
+pub Grid is Shown {
+  fn text(self) -> Text { "{@rows}x{@columns}" }
+}
+
+pub Grid is FromText {
+  misfit = "must be ROWSxCOLUMNS, each from 1 to 32, as in 3x4"
+
+  fn read(text: Str) -> Grid? {
+    (rows, some(columns)) = text.cut('x') else return none
+    Grid { rows: try read_side(rows), columns: try read_side(columns) }
+  }
+}
+
+fn read_side(digits: Str) -> Side? { Side.of(try digits.parse_digits(10)) }
+
 pub fn Grid.size(self) -> Size { @rows * @columns }
 
 // Returns true if there's a home page, and every link leads to a page.
