@@ -42,6 +42,10 @@ fn read_side(digits: Str) -> Side? { Side.of(try digits.parse_digits(10)) }
 
 pub fn Grid.size(self) -> Size { @rows * @columns }
 
+pub fn Button.label(self) -> Text {
+  if @symbol.is_empty() { @words } else { "{@symbol} {@words}" }
+}
+
 // Returns true if there's a home page, and every link leads to a page.
 pub fn is_complete(pages: [Page]) -> Bool {
   pages.size > 0 and pages.all(page => page.cells.all(slot => leads_within(slot, pages.size)))

@@ -5,11 +5,13 @@ import system
 import ./board { Board }
 import ./board_file
 import ./description
+import ./drawing
 
 // Refits a talking board to larger buttons.
 data Options { command: Command }
 
 type Command =
+  | show(board: cli.File)                       // draw a board's pages
   | pack(description: cli.File, new: cli.File)  // make a board file from a description in JSON
 
 Options is cli.Cli { command as "COMMAND" }
@@ -21,9 +23,21 @@ fn read_file(path: Path) -> List<u8> {
   io.read(path) catch e { fail Failure.bad_input("{e}") }
 }
 
+fn load_board(path: Path) -> Board {
+  board_file.decode(read_file(path)) catch board_file.FileError(e) {
+    fail Failure.bad_input("{path}: {e.message}")
+  }
+}
+
 // No file is ever replaced, since it may be the only copy of a board that she speaks with.
 fn save_board(path: Path, board: Board) {
   io.save_new(path, board_file.encode(board)) catch e { fail Failure.write_failed("{e}") }
+}
+
+fn print(text: Str) {
+  io.with_stdout(add => add(text)) catch e {
+    fail Failure.write_failed("the output is incomplete: {e}")
+  }
 }
 
 fn pack(source: Path, new: Path) {
@@ -36,6 +50,7 @@ fn pack(source: Path, new: Path) {
 
 fn run(command: Command) {
   match command {
+    :show(file) => print(drawing.draw(load_board(file.path())))
     :pack(source, new) => pack(source.path(), new.path())
   }
 }

@@ -36,3 +36,18 @@ test "pack refuses a bad description, and replaces no file" with scenarios {
 test "whatever fails, pack writes the whole file or none" with scenarios {
   with_tool(() => check_all_or_nothing("pack maya.json new"))
 }
+
+test "show draws each page, with its links and pins marked" with scenarios {
+  with_tool(() => {
+    drawn = run_command("show old").stdout
+    expect drawn.contains("\n[🏠 Home]  ")
+    expect drawn.ends_with("""
+
+      Feelings (2x4)
+      👍 yes*   😊 happy     🥱 bored           👎 no*
+      😴 tired  🤕 it hurts  😤 leave me alone  🆘 help*
+
+      """)
+    expect run_command("show maya.json") == failure(2, "maya.json: it isn't a board file")
+  })
+}
