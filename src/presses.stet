@@ -1,0 +1,208 @@
+// Counts the presses that it takes to say each phrase, starting from home.
+import ./board { Board, Button, Page, home_page }
+
+pub spec fn has_button(page: Page, button: Button) -> Bool {
+  any slot in page.cells { slot is some(cell) and cell.button == button }
+}
+
+pub spec fn has_link(page: Page, target: Int) -> Bool {
+  any slot in page.cells {
+    slot is some(cell) and cell.button.action is :open(to) and to == target
+  }
+}
+
+// She can get from home to this page by pressing exactly that many links.
+pub spec fn can_reach(board: Board, page: Int, presses: Int) -> Bool {
+  decreases presses
+
+  if presses <= 0 { return presses == 0 and page == home_page }
+  any from in 0..board.pages.size {
+    can_reach(board, from, presses - 1) and has_link(board.pages[from], page)
+  }
+}
+
+// She can say this phrase in exactly that many presses, of which the last is the phrase's own.
+pub spec fn can_say(board: Board, phrase: Button, presses: Int) -> Bool {
+  phrase.action is :say and any page in 0..board.pages.size {
+    can_reach(board, page, presses - 1) and has_button(board.pages[page], phrase)
+  }
+}
+
+// Returns the fewest presses for each phrase that she can reach.
+pub fn fewest_presses(board: Board) -> Map<Button, Int> {
+  claim every phrase: Button {
+    if result.get(phrase) is some(fewest) { can_say(board, phrase, fewest) }
+  }
+
+  claim every phrase: Button, presses: Int {
+    if can_say(board, phrase, presses) { result.get(phrase) is some(fewest) and fewest <= presses }
+  }
+
+  depths = page_depths(board)
+  var fewest = Map<Button, Int>()
+  for index, page in board.pages {
+    invariant every phrase: Button {
+      if fewest.get(phrase) is some(presses) { can_say(board, phrase, presses) }
+    }
+
+    invariant every phrase: Button, done: Size {
+      if done < index
+          and depths[done] is some(depth)
+          and phrase.action is :say
+          and has_button(board.pages[done], phrase) {
+        fewest.get(phrase) is some(presses) and presses <= depth + 1
+      }
+    }
+
+    if depths[index] is some(depth) { record_phrases(edit fewest, page, depth + 1) }
+  }
+
+  fewest
+}
+
+// Records that each phrase on the page takes no more than this many presses.
+fn record_phrases(edit fewest: Map<Button, Int>, page: Page, presses: Int) {
+  claim every phrase: Button {
+    fewest.get(phrase)
+      == if phrase.action is :say and has_button(page, phrase) {
+        some(min(presses, (old fewest).get(phrase) else presses))
+      } else {
+        (old fewest).get(phrase)
+      }
+  }
+
+  for at, slot in page.cells {
+    invariant every phrase: Button {
+      fewest.get(phrase)
+        == if phrase.action is :say
+            and any i in 0..at { page.cells[i] is some(cell) and cell.button == phrase } {
+              some(min(presses, (old fewest).get(phrase) else presses))
+            } else {
+              (old fewest).get(phrase)
+            }
+    }
+
+    if slot is some(cell) and cell.button.action is :say {
+      fewest[cell.button] = min(presses, fewest.get(cell.button) else presses)
+    }
+  }
+}
+
+// Returns the fewest presses that open each page, or none if nothing leads there.
+fn page_depths(board: Board) -> List<Int?> {
+  claim result.size == board.pages.size
+  claim are_attained(board, result)
+  claim every page: Size, presses: Int {
+    if page < board.pages.size and can_reach(board, page, presses) {
+      is_within(result, page, presses)
+    }
+  }
+
+  var depths = List<Int?>.filled(board.pages.size, none), queue = List<Size>(), next = 0
+  depths[home_page] = 0
+  queue.push(home_page)
+  while next < queue.size {
+    invariant 0 <= next <= queue.size and depths.size == board.pages.size
+    invariant is_within(depths, home_page, 0) and are_attained(board, depths)
+    invariant every page in 0..depths.size {
+      queue[next..].has(page) or is_followed(board, depths, page)
+    }
+
+    page = queue[next]
+    next += 1
+    depth = depths[page] else panic("a page has a depth before it's queued")
+    follow_links(board.pages[page], depth + 1, edit depths, edit queue)
+  }
+
+  prove every page: Size, presses: Int {
+    if page < board.pages.size and can_reach(board, page, presses) {
+      is_within(depths, page, presses)
+    }
+  } by {
+    no_route_is_shorter(board, depths, page, presses)
+  }
+
+  depths
+}
+
+// Gives this depth to each page that `page` links to and that has none as small, and queues it.
+fn follow_links(page: Page, depth: Int, edit depths: List<Int?>, edit queue: List<Size>) {
+  claim depths.size == old depths.size and (old queue).is_prefix_of(queue)
+  claim every to in 0..depths.size {
+    if has_link(page, to) { is_within(depths, to, depth) }
+  }
+
+  claim every to in 0..depths.size {
+    depths[to] == (old depths)[to]
+      or (has_link(page, to)
+        and depths[to] == depth
+        and not is_within(old depths, to, depth)
+        and queue[old queue.size..].has(to))
+  }
+
+  for at, slot in page.cells {
+    invariant depths.size == old depths.size and (old queue).is_prefix_of(queue)
+    invariant every i in 0..at {
+      if page.cells[i] is some(cell) and cell.button.action is :open(to) {
+        is_within(depths, to, depth)
+      }
+    }
+
+    invariant every to in 0..depths.size {
+      depths[to] == (old depths)[to]
+        or (has_link(page, to)
+          and depths[to] == depth
+          and not is_within(old depths, to, depth)
+          and queue[old queue.size..].has(to))
+    }
+
+    if slot is some(cell) and cell.button.action is :open(target) {
+      if depths[target] is some(known) and known <= depth { continue }
+      depths[target] = depth
+      queue.push(target)
+    }
+  }
+}
+
+// ## Why the depths are right
+
+spec fn is_within(depths: [Int?], page: Int, presses: Int) -> Bool {
+  0 <= page < depths.size and depths[page] is some(depth) and depth <= presses
+}
+
+// Each depth is the length of a real route.
+spec fn are_attained(board: Board, depths: [Int?]) -> Bool {
+  every page in 0..depths.size {
+    if depths[page] is some(depth) { depth >= 0 and can_reach(board, page, depth) }
+  }
+}
+
+// No link on this page is a shortcut.
+spec fn is_followed(board: Board, depths: [Int?], page: Int) -> Bool {
+  if 0 <= page < board.pages.size and page < depths.size and depths[page] is some(depth) {
+    every to in 0..depths.size {
+      if has_link(board.pages[page], to) { is_within(depths, to, depth + 1) }
+    }
+  } else {
+    true
+  }
+}
+
+proof fn no_route_is_shorter(board: Board, depths: [Int?], page: Int, presses: Int) {
+  require depths.size == board.pages.size and 0 <= page
+  require is_within(depths, home_page, 0)
+  require every from in 0..depths.size { is_followed(board, depths, from) }
+  claim if page < board.pages.size and can_reach(board, page, presses) {
+    is_within(depths, page, presses)
+  }
+
+  decreases presses
+
+  if presses > 0 {
+    prove every from in 0..depths.size {
+      if can_reach(board, from, presses - 1) { is_within(depths, from, presses - 1) }
+    } by {
+      no_route_is_shorter(board, depths, from, presses - 1)
+    }
+  }
+}

@@ -1,0 +1,32 @@
+// Small boards for the tests.
+import ./board { Board, Button, Cell, Grid, Page, Side }
+
+pub fn phrase(words: Str) -> Button { Button { words, symbol: "", action: :say } }
+
+// Builds a page from a sketch such as "yes:9 food>1 / . tea". A slash ends a row, a dot is an empty
+// cell, `>1` links to page 1, and `:9` is a count of uses.
+pub fn sketch_page(name: Str, sketch: Str) -> Page {
+  rows = sketch.count("/") + 1
+  cells = sketch.words().filter(word => word != "/").map(word => sketch_cell(word))
+  Page { name, grid: Grid { rows, columns: cells.size / rows }, cells }
+}
+
+fn sketch_cell(word: Str) -> Cell? {
+  if word == "." { return none }
+  (button, uses) = word.cut(':')
+  Cell { button: sketch_button(button), uses: u32(number(uses else "0")) }
+}
+
+pub fn sketch_button(word: Str) -> Button {
+  (words, some(target)) = word.cut('>') else return phrase(word)
+  Button { words, symbol: "", action: :open(number(target)) }
+}
+
+fn number(digits: Str) -> Int { digits.to_int() else panic("a sketch has a bad number") }
+
+// The pages are named A, B, C and so on.
+pub fn sketch_board(sketches: [Str], pins: Str = "") -> Board {
+  var pages = List<Page>()
+  for index, sketch in sketches { pages.push(sketch_page("{Char(u8('A' + index))}", sketch)) }
+  Board { pins: pins.words().map(word => sketch_button(word)), pages }
+}
