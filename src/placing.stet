@@ -1,0 +1,70 @@
+// Finds cells on the new grid that are near where buttons used to be.
+import graph
+import ./board { Button, Grid, Page }
+
+// Grids of any size fill the same screen, so places are compared on one that's this wide and high.
+const screen_size = 960
+
+// The most used button counts this much more than an unused one. It's as high as keeps a cost,
+// which is a weight times a squared distance, within the u32 that the solver takes.
+const max_extra_weight = 2000
+
+type Coordinate = Int where 0 <= it <= screen_size
+
+// A place on the screen, measured from its top left.
+pub data Point { x: Coordinate, y: Coordinate }
+
+pub const bottom_left = Point { x: 0, y: screen_size }
+
+// A button that needs a cell, with the place where her hand expects it.
+pub data Item { button: Button, uses: Size, place: Point }
+
+pub fn center(grid: Grid, position: Size) -> Point {
+  require position < grid.size()
+
+  Point {
+    x: (2 * (position % grid.columns) + 1) * screen_size / (2 * grid.columns),
+    y: (2 * (position / grid.columns) + 1) * screen_size / (2 * grid.rows),
+  }
+}
+
+pub fn squared_distance(a: Point, b: Point) -> Int { (a.x - b.x).pow(2) + (a.y - b.y).pow(2) }
+
+// Returns the page's buttons, with the most used first and ties in reading order.
+pub fn ranked_items(page: Page) -> List<Item> {
+  var items = List<Item>()
+  for position, slot in page.cells {
+    cell = slot else continue
+    items.push(Item { button: cell.button, uses: cell.uses, place: center(page.grid, position) })
+  }
+
+  merged(items).sorted_by(item => -item.uses)
+}
+
+// Makes one item of each button's copies. It has all their uses, and the most used copy's place.
+pub fn merged(items: [Item]) -> List<Item> {
+  items.group_by(item => item.button).map((_, copies) => {
+    favorite = copies.min_by(item => -item.uses) else panic("a group isn't empty")
+    Item { ..favorite, uses: copies.sum(item => item.uses) }
+  })
+}
+
+// Gives each item one of the free positions, so that the items move as little as they can in all.
+// A move counts for more the more that a button is used. Distances are squared, so two short moves
+// beat one long one, and neighbors tend to stay in order.
+pub fn nearest_positions(items: [Item], grid: Grid, free: [Size]) -> List<Size> {
+  require items.size <= free.size
+
+  most_uses = items.map(item => item.uses).max() else return []
+  centers = free.map(position => center(grid, position))
+  var costs = List<u32>()
+  for item in items {
+    weight = if most_uses == 0 { 1 } else { 1 + item.uses * max_extra_weight / most_uses }
+    for place in centers {
+      costs.push(u32(weight * squared_distance(item.place, place)))
+    }
+  }
+
+  graph.min_cost_assignment(items.size, free.size, costs)
+    .map(column => free[column else panic("there's a free position for each item")])
+}

@@ -1,0 +1,68 @@
+import ./samples { phrase, sketch_page }
+
+// Returns the positions that the sketch's buttons get on an empty grid, from the most used down.
+fn placed(sketch: Str, grid: Grid) -> List<Size> {
+  nearest_positions(
+    ranked_items(sketch_page("A", sketch)),
+    grid,
+    List.filled_by(grid.size(), i => i),
+  )
+}
+
+test "buttons are ranked by use, then in reading order, and copies become one" {
+  items = ranked_items(sketch_page("A", "a:1 b:3 c:2 / d:3 . c:5"))
+  expect items.map(item => "{item.button.words}:{item.uses}").join(" ") == "c:7 b:3 d:3 a:1"
+  expect items[0].place == Point { x: 800, y: 720 }
+}
+
+test "corners stay corners" {
+  sketch = "a:4 . . b:3 / . . . . / . . . . / c:2 . . d:1"
+  expect placed(sketch, Grid { rows: 2, columns: 2 }) == [0, 1, 2, 3]
+  expect placed(sketch, Grid { rows: 3, columns: 3 }) == [0, 2, 6, 8]
+}
+
+test "of two buttons that want one cell, the more used gets it" {
+  expect placed("a:1 b:90 . . . . . . .", Grid { rows: 1, columns: 3 }) == [0, 1]
+  expect placed("a:90 b:1 . . . . . . .", Grid { rows: 1, columns: 3 }) == [0, 1]
+}
+
+test "the farthest move of the most used button has a cost that fits" {
+  grid = Grid { rows: 32, columns: 32 }
+  item = Item { button: phrase("a"), uses: u32.max_value(), place: bottom_left }
+  expect nearest_positions([item], grid, [31]) == [31]
+}
+
+type Position = Int where 0 <= it < 35
+type Uses = Int where 1 <= it <= 10
+
+// One button has 2,000 uses, so that each weight is exactly one more than the uses.
+test "no other arrangement moves the buttons less" (places: [Position; 3], uses: [Uses; 2]) {
+  from = Grid { rows: 5, columns: 7 }
+  to = Grid { rows: 2, columns: 3 }
+  counts: [Size; 3] = [2000, 200 * uses[0], 20 * uses[1]]
+  items = List.filled_by(3, i => Item {
+    button: phrase("a"),
+    uses: counts[i],
+    place: center(from, places[i]),
+  })
+
+  free: List<Size> = [0, 1, 3, 5]
+  best = movement(items, to, nearest_positions(items, to, free))
+  for a in free {
+    for b in free {
+      for c in free {
+        if a != b and b != c and a != c { expect best <= movement(items, to, [a, b, c]) }
+      }
+    }
+  }
+}
+
+fn movement(items: [Item], grid: Grid, positions: [Size]) -> Int {
+  expect Set.of(positions).size == items.size
+  var total = 0
+  for i, item in items {
+    total += (item.uses + 1) * squared_distance(item.place, center(grid, positions[i]))
+  }
+
+  total
+}
