@@ -42,6 +42,8 @@ fn read_side(digits: Str) -> Side? { Side.of(try digits.parse_digits(10)) }
 
 pub fn Grid.size(self) -> Size { @rows * @columns }
 
+pub fn Grid.positions(self) -> List<Size> { List.filled_by(@size(), position => position) }
+
 pub fn Button.label(self) -> Text {
   if @symbol.is_empty() { @words } else { "{@symbol} {@words}" }
 }

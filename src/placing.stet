@@ -41,12 +41,15 @@ pub fn ranked_items(page: Page) -> List<Item> {
   merged(items).sorted_by(item => -item.uses)
 }
 
-// Makes one item of each button's copies. It has all their uses, and the most used copy's place.
+// Makes one item of each button's copies.
 pub fn merged(items: [Item]) -> List<Item> {
-  items.group_by(item => item.button).map((_, copies) => {
-    favorite = copies.min_by(item => -item.uses) else panic("a group isn't empty")
-    Item { ..favorite, uses: copies.sum(item => item.uses) }
-  })
+  items.group_by(item => item.button).map((_, copies) => combined(copies))
+}
+
+// Returns the most used of the items, with the uses of them all.
+pub fn combined(items: [Item]) -> Item {
+  favorite = items.min_by(item => -item.uses) else panic("there's an item to combine")
+  Item { ..favorite, uses: items.sum(item => item.uses) }
 }
 
 // Gives each item one of the free positions, so that the items move as little as they can in all.

@@ -2,11 +2,7 @@ import ./samples { phrase, sketch_page }
 
 // Returns the positions that the sketch's buttons get on an empty grid, from the most used down.
 fn placed(sketch: Str, grid: Grid) -> List<Size> {
-  nearest_positions(
-    ranked_items(sketch_page("A", sketch)),
-    grid,
-    List.filled_by(grid.size(), i => i),
-  )
+  nearest_positions(ranked_items(sketch_page("A", sketch)), grid, grid.positions())
 }
 
 test "buttons are ranked by use, then in reading order, and copies become one" {
