@@ -1,0 +1,12 @@
+import ./samples { sketch_page }
+
+fn home_words(sketches: [Str]) -> Text {
+  home_item(sketches.map(sketch => placing.ranked_items(sketch_page("A", sketch)))).button.words
+}
+
+test "her own home button is used, if it always means home" {
+  expect home_words(["b>1 c>2", "top>0:1 start>0:9", "top>0:1 ."]) == "top"
+  expect home_words(["b>1 c>2", "top>0:1 .", "start>0:9 ."]) == "start"
+  expect home_words(["b>1", "back>0:9 c>2", "back>1"]) == "Home page"
+  expect home_words(["b>1", "tea"]) == "Home page"
+}
