@@ -30,3 +30,19 @@ pub fn sketch_board(sketches: [Str], pins: Str = "") -> Board {
   for index, sketch in sketches { pages.push(sketch_page("{Char(u8('A' + index))}", sketch)) }
   Board { pins: pins.words().map(word => sketch_button(word)), pages }
 }
+
+// Writes each page as its name and its sketch.
+pub fn sketches_of(board: Board) -> List<Text> {
+  board.pages.map(page => {
+    rows = page.cells.chunks(page.grid.columns).map(row => row.map(cell_word).join(" "))
+    "{page.name}: {rows.join(" / ")}"
+  })
+}
+
+fn cell_word(slot: Cell?) -> Text {
+  cell = slot else return "."
+  var word = cell.button.words.replace(" ", "_")
+  if cell.button.action is :open(page) { word += ">{page}" }
+  if cell.uses > 0 { word += ":{cell.uses}" }
+  word
+}

@@ -1,0 +1,141 @@
+// Fits every page of a board to a new grid. Each old page keeps its index, so links need no change,
+// and the added pages come after them.
+import ./anchors
+import ./board { Board, Button, Cell, Grid, Page, home_page }
+import ./placing { Item }
+import ./way_home
+
+// An added page needs room for the home button, a link to the next page and one of her buttons.
+pub type NewGrid = Grid where it.size() >= 3, "must have at least 3 cells"
+
+pub type Refusal =
+  | crowded(page: Text, needed: Size)
+  | pins_clash
+  | search_gave_up
+  | too_many_uses(words: Text)
+
+const next_page_symbol = "⏩"
+
+// The buttons of one old page, sorted by what may happen to them.
+data Contents {
+  name: Text,
+  fixed: List<Item>,     // These stay on the page, in their anchors' positions.
+  repeated: List<Item>,  // These anchors go on each of its added pages.
+  movable: List<Item>,   // These go wherever there's room, with the most used first.
+}
+
+pub fn fit_board(board: Board, grid: NewGrid) -> Board fails Refusal {
+  items = board.pages.map(page => placing.ranked_items(page))
+  home = way_home.home_item(items)
+  pins = Set.of(board.pins)
+  var contents = List<Contents>()
+  for index, page in board.pages {
+    contents.push(sort_out(page.name, items[index], pins, home, index == home_page, grid))
+  }
+
+  anchors_by_page = contents.map(each => placing.merged(each.fixed + each.repeated))
+  positions = anchors.choose_positions(anchors_by_page, grid) catch e {
+    fail if e == :gave_up { Refusal.search_gave_up } else { Refusal.pins_clash }
+  }
+
+  var names = PageNames { used: Set.of(board.pages.map(page => page.name)) }
+  var kept = List<Page>(), added = List<Page>()
+  for each in contents {
+    var pages = fit_page(each, grid, positions, board.pages.size + added.size, edit names)
+    added.append(pages.split_off(1))
+    kept.append(pages)
+  }
+
+  Board { pins: board.pins, pages: kept + added }
+}
+
+fn sort_out(
+  name: Str,
+  items: [Item],
+  pins: Set<Button>,
+  home: Item,
+  is_home_page: Bool,
+  grid: Grid,
+) -> Contents {
+  var fixed = List<Item>(), movable = List<Item>()
+  for item in items {
+    is_anchor = pins.has(item.button) or item.button == home.button
+    if is_anchor { fixed.push(item) } else { movable.push(item) }
+  }
+
+  if not is_home_page and not fixed.any(item => item.button == home.button) { fixed.push(home) }
+  if fixed.size + movable.size <= grid.size() {
+    return Contents { name, fixed, repeated: [], movable }
+  }
+
+  needed = if movable.is_empty() { fixed.size } else { fixed.size + 1 }
+  if needed > grid.size() { fail Refusal.crowded(name, needed) }
+  Contents { name, fixed, repeated: repeated_anchors(fixed, home, grid), movable }
+}
+
+// Her pins follow her onto the added pages, unless they'd crowd out the buttons that moved there.
+// The counts of use stay with the originals.
+fn repeated_anchors(fixed: [Item], home: Item, grid: Grid) -> List<Item> {
+  pins = fixed.filter(item => item.button != home.button).map(item => Item { ..item, uses: 0 })
+  if 2 * (pins.size + 1) <= grid.size() { pins + [home] } else { [home] }
+}
+
+// Returns the page and then its added pages, of which the first will have the index `first_added`.
+// Each one links to the next from its last free cell.
+fn fit_page(
+  contents: Contents,
+  grid: NewGrid,
+  positions: Map<Button, Size>,
+  first_added: Size,
+  edit names: PageNames,
+) -> List<Page> {
+  var pages = List<Page>(), name = copy contents.name, waiting = contents.movable[..]
+  loop {
+    var cells = List<Cell?>.filled(grid.size(), none)
+    anchored = if pages.is_empty() { contents.fixed[..] } else { contents.repeated[..] }
+    for item in anchored { cells[positions[item.button]] = to_cell(item) }
+
+    var free = grid.positions().filter(position => cells[position] is none)
+    if waiting.size <= free.size {
+      fill(edit cells, grid, free, waiting)
+      pages.push(Page { name, grid, cells })
+      return pages
+    }
+
+    next_name = names.next(contents.name)
+    link = Button {
+      words: next_name,
+      symbol: next_page_symbol,
+      action: :open(first_added + pages.size),
+    }
+
+    cells[free.pop() else panic("a crowded page is refused")] = Cell { button: link, uses: 0 }
+    fill(edit cells, grid, free, waiting[..free.size])
+    pages.push(Page { name, grid, cells })
+    waiting = waiting[free.size..]
+    name = next_name
+  }
+}
+
+fn fill(edit cells: [Cell?], grid: Grid, free: [Size], items: [Item]) {
+  for i, position in placing.nearest_positions(items, grid, free) {
+    cells[position] = to_cell(items[i])
+  }
+}
+
+fn to_cell(item: Item) -> Cell {
+  uses = u32.of(item.uses) else fail Refusal.too_many_uses(item.button.words)
+  Cell { button: item.button, uses }
+}
+
+// Names the added pages "Food 2", "Food 3" and so on, and skips any name that's in use.
+type PageNames { used: Set<Text>, last_numbers: Map<Text, Int> = Map() }
+
+fn PageNames.next(edit self, base: Str) -> Text {
+  edit number = @last_numbers.get_or_insert(base, 1)
+  loop {
+    number += 1
+    name = "{base} {number}"
+    if @used.add(name) { return name }
+  }
+}
