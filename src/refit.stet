@@ -3,6 +3,7 @@
 import ./anchors
 import ./board { Board, Button, Cell, Grid, Page, home_page }
 import ./placing { Item }
+import ./promises
 import ./way_home
 
 // An added page needs room for the home button, a link to the next page and one of her buttons.
@@ -25,6 +26,17 @@ data Contents {
 }
 
 pub fn fit_board(board: Board, grid: NewGrid) -> Board fails Refusal {
+  claim if succeeds { promises.keeps_promises(board, result, grid) }
+
+  fitted = lay_out(board, grid)
+  if promises.first_broken(board, fitted, grid) is some(promise) {
+    panic("the refit broke its promise that {promise.description}")
+  }
+
+  fitted
+}
+
+fn lay_out(board: Board, grid: NewGrid) -> Board {
   items = board.pages.map(page => placing.ranked_items(page))
   home = way_home.home_item(items)
   pins = Set.of(board.pins)

@@ -1,0 +1,157 @@
+// What every refit promises her, and the check that decides whether a new board keeps it. The check
+// shares no code with the layout, which is free to change.
+import ./board { Action, Board, Button, Grid, Page, home_page }
+import ./presses { can_say, has_button, has_link }
+
+pub table Promise | description: Str {
+  grid            | "every page has the new grid"
+  phrases         | "every phrase stays within reach"
+  pins            | "every pinned button stays on its pages, in one position"
+  home            | "every page has a way home"
+}
+
+pub spec fn has_grid(board: Board, grid: Grid) -> Bool {
+  every page in board.pages { page.grid == grid }
+}
+
+// She can still say each phrase that she could, with the same words and symbol.
+pub spec fn keeps_phrases(was: Board, now: Board) -> Bool {
+  every phrase: Button, count: Int {
+    if can_say(was, phrase, count) {
+      any new_count: Int { can_say(now, phrase, new_count) }
+    }
+  }
+}
+
+// Each pinned button is still pinned, and is still on each page that had it.
+pub spec fn keeps_pins(was: Board, now: Board) -> Bool {
+  now.pins == was.pins and was.pages.size <= now.pages.size and every index in 0..was.pages.size {
+    every pin in was.pins {
+      if has_button(was.pages[index], pin) { has_button(now.pages[index], pin) }
+    }
+  }
+}
+
+// Wherever a pinned button appears twice, it's at the same position.
+pub spec fn has_steady_pins(board: Board) -> Bool {
+  every pin in board.pins {
+    every one: Size, other: Size {
+      if is_ever_at(board.pages, pin, one) and is_ever_at(board.pages, pin, other) { one == other }
+    }
+  }
+}
+
+pub spec fn is_ever_at(pages: [Page], button: Button, position: Size) -> Bool {
+  any page in pages { is_at(page, button, position) }
+}
+
+pub spec fn is_at(page: Page, button: Button, position: Size) -> Bool {
+  position < page.cells.size and page.cells[position] is some(cell) and cell.button == button
+}
+
+// Every other page has a button that opens the home page.
+pub spec fn has_ways_home(board: Board) -> Bool {
+  every index in 0..board.pages.size {
+    index == home_page or has_link(board.pages[index], home_page)
+  }
+}
+
+pub spec fn keeps_promises(was: Board, now: Board, grid: Grid) -> Bool {
+  has_grid(now, grid)
+    and keeps_phrases(was, now)
+    and keeps_pins(was, now)
+    and has_steady_pins(now)
+    and has_ways_home(now)
+}
+
+// Returns a promise that the new board breaks, if there is one.
+pub fn first_broken(was: Board, now: Board, grid: Grid) -> Promise? {
+  claim if result is none { keeps_promises(was, now, grid) }
+
+  if not now.pages.all(page => page.grid == grid) { return :grid }
+  if not check_phrases(was, now) { return :phrases }
+  if not check_pins_kept(was, now) or not check_pins_steady(now) { return :pins }
+  if not check_ways_home(now) { return :home }
+  none
+}
+
+fn check_phrases(was: Board, now: Board) -> Bool {
+  claim if result { keeps_phrases(was, now) }
+
+  reachable = presses.fewest_presses(now)
+  presses.fewest_presses(was).all((phrase, _) => reachable.has(phrase))
+}
+
+fn check_pins_kept(was: Board, now: Board) -> Bool {
+  claim if result { keeps_pins(was, now) }
+
+  if now.pins != was.pins or now.pages.size < was.pages.size { return false }
+  pins = Set.of(was.pins)
+  every index in 0..was.pages.size { check_page_pins(was.pages[index], now.pages[index], pins) }
+}
+
+fn check_page_pins(was: Page, now: Page, pins: Set<Button>) -> Bool {
+  claim if result {
+    every pin: Button {
+      if pins.has(pin) and has_button(was, pin) { has_button(now, pin) }
+    }
+  }
+
+  for slot in was.cells {
+    cell = slot else continue
+    if not pins.has(cell.button) { continue }
+    if not now.cells.any(other => other?.button == cell.button) { return false }
+  }
+
+  true
+}
+
+fn check_pins_steady(board: Board) -> Bool {
+  claim if result { has_steady_pins(board) }
+
+  pins = Set.of(board.pins)
+  var positions = Map<Button, Size>()
+  for done, page in board.pages {
+    invariant every pin: Button, position: Size {
+      if pins.has(pin) and is_ever_at(board.pages[..done], pin, position) {
+        positions.get(pin) == position
+      }
+    }
+
+    if not record_pins(edit positions, page, pins) { return false }
+  }
+
+  true
+}
+
+// Records where the page's pins are. Returns false if one of them has been seen somewhere else.
+fn record_pins(edit positions: Map<Button, Size>, page: Page, pins: Set<Button>) -> Bool {
+  claim every pin, position in old positions { positions.get(pin) == position }
+  claim if result {
+    every pin: Button, position: Size {
+      if pins.has(pin) and is_at(page, pin, position) { positions.get(pin) == position }
+    }
+  }
+
+  for position, slot in page.cells {
+    invariant every pin, known in old positions { positions.get(pin) == known }
+    invariant every pin: Button, done: Size {
+      if done < position and pins.has(pin) and is_at(page, pin, done) { positions.get(pin) == done }
+    }
+
+    if slot is some(cell) and pins.has(cell.button) {
+      if positions.get_or_insert(cell.button, position) != position { return false }
+    }
+  }
+
+  true
+}
+
+fn check_ways_home(board: Board) -> Bool {
+  claim if result { has_ways_home(board) }
+
+  every index in 0..board.pages.size {
+    index == home_page
+      or board.pages[index].cells.any(slot => slot?.button.action == Action.open(home_page))
+  }
+}

@@ -1,0 +1,40 @@
+import ./samples { sketch_board }
+
+const grid = Grid { rows: 1, columns: 3 }
+
+fn was() -> Board { sketch_board(["yes hi b>1 .", "yes tea . ."], pins: "yes") }
+
+fn broken_by(sketches: [Str], pins: Str = "yes") -> Promise? {
+  first_broken(was(), sketch_board(sketches, pins), grid)
+}
+
+test "a fair refit passes" {
+  expect broken_by(["hi yes b>1", "tea yes a>0"]) is none
+  expect broken_by(["hi yes b>1", "c>2 yes a>0", "tea . a>0"]) is none
+}
+
+test "a wrong grid is caught" { expect broken_by(["hi yes b>1", "tea / yes / a>0"]) == :grid }
+
+test "a phrase that's lost, reworded or cut off is caught" {
+  expect broken_by(["hi yes b>1", ". yes a>0"]) == :phrases
+  expect broken_by(["hi yes b>1", "Tea yes a>0"]) == :phrases
+  expect broken_by(["hi yes .", "tea yes a>0"]) == :phrases
+}
+
+test "a changed symbol is caught" {
+  var now = sketch_board(["hi yes b>1", "tea yes a>0"], pins: "yes")
+  if edit now.pages[1].cells[0] is some(cell) { cell.button.symbol = "☕" }
+  expect first_broken(was(), now, grid) == :phrases
+}
+
+test "a pin that wanders, leaves a page or is unpinned is caught" {
+  expect broken_by(["hi yes b>1", "yes tea a>0"]) == :pins
+  expect broken_by(["hi yes b>1", "c>2 yes a>0", "yes tea a>0"]) == :pins
+  expect broken_by(["hi yes b>1", "tea . a>0"]) == :pins
+  expect broken_by(["hi yes b>1", "tea yes a>0"], pins: "") == :pins
+}
+
+test "a page with no way home is caught" {
+  expect broken_by(["hi yes b>1", "tea yes ."]) == :home
+  expect broken_by(["hi yes b>1", "c>2 yes a>0", "tea . b>1"]) == :home
+}
