@@ -6,18 +6,26 @@ import ./board { Board }
 import ./board_file
 import ./description
 import ./drawing
+import ./refit { NewGrid, Refusal }
+import ./report
 
 // Refits a talking board to larger buttons.
 data Options { command: Command }
 
 type Command =
-  | show(board: cli.File)                       // draw a board's pages
+  | refit(board: cli.File, new: cli.File, RefitOptions)  // fit a board to a new grid, in a new file
+  | show(board: cli.File)  // draw a board's pages
   | pack(description: cli.File, new: cli.File)  // make a board file from a description in JSON
 
+data RefitOptions {
+  grid: NewGrid,  // the new grid, as in 3x4
+}
+
 Options is cli.Cli { command as "COMMAND" }
+RefitOptions is cli.Cli { grid as "--grid ROWSxCOLUMNS" }
 
 // The ways that a run can fail. Each one holds the message for the user.
-type Failure = bad_input(Text) | write_failed(Text)
+type Failure = refused(Text) | bad_input(Text) | write_failed(Text)
 
 fn read_file(path: Path) -> List<u8> {
   io.read(path) catch e { fail Failure.bad_input("{e}") }
@@ -40,6 +48,25 @@ fn print(text: Str) {
   }
 }
 
+fn refit_file(source: Path, new: Path, grid: NewGrid) {
+  was = load_board(source)
+  now = refit.fit_board(was, grid) catch refusal { fail Failure.refused(explain(refusal, grid)) }
+  save_board(new, now)
+  print(report.compare(was, now))
+}
+
+fn explain(refusal: Refusal, grid: NewGrid) -> Text {
+  advice = "Unpin a button, or choose a grid with more cells."
+  match refusal {
+    :crowded(page, needed) => "page \"{page}\" needs {needed} cells for its pins and its ways home and onward, but a {grid} grid has {grid.size()}. {advice}"
+    :pins_clash =>
+      "the pins and the home button can't each keep one position on a {grid} grid. {advice}"
+    :search_gave_up => "gave up looking for a position for each pin on a {grid} grid. {advice}"
+    :too_many_uses(words) =>
+      "the copies of \"{words}\" on one page have more uses than a file can hold"
+  }
+}
+
 fn pack(source: Path, new: Path) {
   board = description.to_board(read_file(source)) catch description.InvalidDescription(e) {
     fail Failure.bad_input("{source}: {e.message}")
@@ -50,6 +77,7 @@ fn pack(source: Path, new: Path) {
 
 fn run(command: Command) {
   match command {
+    :refit(file, new, options) => refit_file(file.path(), new.path(), options.grid)
     :show(file) => print(drawing.draw(load_board(file.path())))
     :pack(source, new) => pack(source.path(), new.path())
   }
@@ -64,6 +92,7 @@ fn main() -> u8 {
   options = cli.read<Options>("talkboard") catch e { return cli.report(e) }
   run(options.command) catch failure {
     return match failure {
+      :refused(message) => report_error(1, message)
       :bad_input(message) => report_error(2, message)
       :write_failed(message) => report_error(3, message)
     }

@@ -51,3 +51,62 @@ test "show draws each page, with its links and pins marked" with scenarios {
     expect run_command("show maya.json") == failure(2, "maya.json: it isn't a board file")
   })
 }
+
+test "refit writes the new board, reports on it and leaves the old one alone" with scenarios {
+  with_tool(() => {
+    old_file = read_file_bytes("old")
+    run = run_command("refit old new --grid 3x4")
+    expect run.exit_code == 0 and run.stderr == ""
+    expect run.stdout.contains("\n💧 water                     240       2      2\n")
+    expect run.stdout.contains("\n😔 sorry                      35       1      3      +2\n")
+    expect run.stdout.contains("\nPages: 4 before, 7 after.\n")
+    expect read_file_bytes("old") == old_file
+    expect run_command("show new").stdout.starts_with("""
+      Home (3x4)
+      👍 yes*       🙋 I want            🛑 stop      👎 no*
+      👋 hello      ➕ more              [🍎 Food]    🆘 help*
+      🙏 thank you  ⏳ wait, I'm typing  [👥 People]  [⏩ Home 2]
+      """)
+  })
+}
+
+test "a refit that can't be done says why, and writes nothing" with scenarios {
+  with_tool(() => {
+    expect run_command("refit old new --grid 2x2") == failure(1, """
+      page "Food" needs 5 cells for its pins and its ways home and onward, but a 2x2 grid has 4. Unpin a button, or choose a grid with more cells.
+      """)
+    expect run_command("refit old new --grid 1x2")
+      == failure(2, "--grid: must have at least 3 cells (see --help)")
+    expect run_command("refit old new --grid {each("0x9", "33x1", "3", "3x4x5", "3x-4")}")
+      == failure(2, "--grid must be ROWSxCOLUMNS, each from 1 to 32, as in 3x4 (see --help)")
+    expect read_file_bytes("new") is none
+  })
+}
+
+test "a damaged board isn't refitted" with scenarios {
+  with_tool(() => {
+    file = read_file_bytes("old") else panic("pack wrote it")
+    scenarios.write_file("cut", file[..file.size - 1])
+    expect run_command("refit cut new --grid 3x4")
+      == failure(2, "cut: it's damaged or cut short: its checksum is wrong")
+    expect read_file_bytes("new") is none
+  })
+}
+
+test "refit won't write over the old board" with scenarios {
+  with_tool(() => {
+    old_file = read_file_bytes("old")
+    expect run_command("refit old old --grid 3x4") == failure(3, `"old": it already exists`)
+    expect read_file_bytes("old") == old_file
+  })
+}
+
+test "whatever fails, refit writes the whole file or none" with scenarios {
+  with_tool(() => check_all_or_nothing("refit old new --grid 3x4"))
+}
+
+test "of two refits to one file at once, only one writes it" with scenarios {
+  with_tool(
+    () => scenarios.check_concurrent("refit old new --grid 3x4", "refit old new --grid 2x3")
+  )
+}

@@ -22,6 +22,20 @@ cp "$(dirname "$0")/../examples/maya.json" .
 expect_exit 0 "$PROGRAM" pack maya.json old.board
 expect_text old.board TALK1
 
+expect_exit 0 "$PROGRAM" refit old.board new.board --grid 3x4
+expect_text out 'Pages: 4 before, 7 after.'
+expect_exit 0 "$PROGRAM" show new.board
+expect_text out 'Food 2 (3x4)'
+
+expect_exit 1 "$PROGRAM" refit old.board tiny.board --grid 2x2
+test ! -e tiny.board
+
+# The old file is safe under any of its names.
+cp old.board copy.board
+ln -s old.board link.board
+expect_exit 3 "$PROGRAM" refit old.board link.board --grid 3x4
+cmp old.board copy.board
+
 expect_exit 2 "$PROGRAM" pack missing new.board
 expect_text err 'no such file or folder'
 
