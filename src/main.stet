@@ -6,8 +6,12 @@ import ./board { Board }
 import ./board_file
 import ./description
 import ./drawing
+import ./promises
 import ./refit { NewGrid, Refusal }
 import ./report
+
+// No file is ever replaced, since it may be the only copy of a board that she speaks with.
+claim never uses files except [files.read, io.save_new]
 
 // Refits a talking board to larger buttons.
 data Options { command: Command }
@@ -37,8 +41,9 @@ fn load_board(path: Path) -> Board {
   }
 }
 
-// No file is ever replaced, since it may be the only copy of a board that she speaks with.
 fn save_board(path: Path, board: Board) {
+  claim before io.save_new(_, file, _) { board_file.decode(file) == board }
+
   io.save_new(path, board_file.encode(board)) catch e { fail Failure.write_failed("{e}") }
 }
 
@@ -49,6 +54,10 @@ fn print(text: Str) {
 }
 
 fn refit_file(source: Path, new: Path, grid: NewGrid) {
+  claim before save_board(_, saved) {
+    last load_board returned loaded and promises.keeps_promises(loaded, saved, grid)
+  }
+
   was = load_board(source)
   now = refit.fit_board(was, grid) catch refusal { fail Failure.refused(explain(refusal, grid)) }
   save_board(new, now)
