@@ -1,0 +1,123 @@
+#!/usr/bin/env python3
+"""Refits large boards with the built program, and checks them with a reader written from FORMAT.md."""
+import os
+import random
+import subprocess
+import time
+import zlib
+from collections import deque
+
+# A button is (words, symbol, page or None), a cell is (button, uses) or None, and a page is
+# (name, rows, columns, cells).
+
+
+def varint(n):
+    return bytes([n]) if n < 128 else bytes([n & 127 | 128]) + varint(n >> 7)
+
+
+def text(s):
+    return varint(len(s.encode())) + s.encode()
+
+
+def button_bytes(button):
+    words, symbol, page = button
+    return text(words) + text(symbol) + (b"\0" if page is None else b"\1" + varint(page))
+
+
+def write(path, pins, pages):
+    parts = [varint(len(pins)), *map(button_bytes, pins), varint(len(pages))]
+    for name, rows, columns, cells in pages:
+        parts.append(text(name) + bytes([rows, columns]))
+        parts += [b"\1" + c[1].to_bytes(4, "big") + button_bytes(c[0]) if c else b"\0" for c in cells]
+    body = b"".join(parts)
+    with open(path, "wb") as file:
+        file.write(b"TALK1" + zlib.crc32(body).to_bytes(4, "big") + body)
+
+
+def read(path):
+    with open(path, "rb") as file:
+        def byte():
+            return file.read(1)[0]
+
+        def number():
+            low = byte()
+            return low if low < 128 else low - 128 + (number() << 7)
+
+        def string():
+            return file.read(number()).decode()
+
+        def button():
+            return string(), string(), number() if byte() else None
+
+        def cell():
+            if not byte():
+                return None
+            uses = int.from_bytes(file.read(4), "big")
+            return button(), uses
+
+        def page():
+            name, rows, columns = string(), byte(), byte()
+            return name, rows, columns, [cell() for _ in range(rows * columns)]
+
+        assert file.read(9)[:5] == b"TALK1"
+        return [button() for _ in range(number())], [page() for _ in range(number())]
+
+
+def buttons(page):
+    return [cell[0] for cell in page[3] if cell]
+
+
+def presses(pages):
+    fewest, seen, queue = {}, {0}, deque([(0, 1)])
+    while queue:
+        index, count = queue.popleft()
+        for words, symbol, target in buttons(pages[index]):
+            if target is None:
+                fewest.setdefault(f"{symbol} {words}", count)
+            elif target not in seen:
+                seen.add(target)
+                queue.append((target, count + 1))
+    return fewest
+
+
+def make_board(page_count, rows, columns):
+    """Each page is full, has the same three pins, and links to four more pages."""
+    rng = random.Random(1)
+    pins = [(words, "pin", None) for words in ("yes", "no", "help")]
+    pages = []
+    for index in range(page_count):
+        links = [(f"p{to}", "link", to) for to in range(4 * index + 1, 4 * index + 5) if to < page_count]
+        found = pins + links
+        found += [(f"w{index}-{n}", "é", None) for n in range(rows * columns - len(found))]
+        rng.shuffle(found)
+        pages.append((f"p{index}", rows, columns, [(b, 10**6 // rng.randint(1, 10**4)) for b in found]))
+    return pins, pages
+
+
+def check(page_count, old_grid, new_grid):
+    pins, was = make_board(page_count, *old_grid)
+    write("old", pins, was)
+    start = time.monotonic()
+    command = [os.environ["PROGRAM"], "refit", "old", "new", "--grid", "%dx%d" % new_grid]
+    report = subprocess.run(command, check=True, stdout=subprocess.PIPE, encoding="utf-8").stdout
+    print(f"{page_count} pages, {old_grid} to {new_grid}: {time.monotonic() - start:.1f} s")
+    new_pins, now = read("new")
+    os.remove("new")
+
+    before, after = presses(was), presses(now)
+    assert before.keys() == after.keys()
+    rows = [line.split() for line in report.split("\n\n")[0].splitlines()[1:]]
+    shown = {f"{row[0]} {row[1]}": (int(row[3]), int(row[4])) for row in rows}
+    assert shown == {phrase: (before[phrase], after[phrase]) for phrase in before}
+
+    assert new_pins == pins
+    assert all(page[1:3] == new_grid for page in now)
+    assert all(any(button[2] == 0 for button in buttons(page)) for page in now[1:])
+    for pin in pins:
+        assert all(pin in buttons(page) for page in now[:page_count])
+        assert len({at for page in now for at, cell in enumerate(page[3]) if cell and cell[0] == pin}) == 1
+
+
+check(2000, (7, 12), (3, 4))
+check(20, (32, 32), (2, 3))
+check(3, (32, 32), (31, 31))
