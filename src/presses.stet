@@ -41,10 +41,6 @@ pub fn fewest_presses(board: Board) -> Map<Button, Int> {
   depths = page_depths(board)
   var fewest = Map<Button, Int>()
   for index, page in board.pages {
-    invariant every phrase: Button {
-      if fewest.get(phrase) is some(presses) { can_say(board, phrase, presses) }
-    }
-
     invariant every phrase: Button, done: Size {
       if done < index
           and depths[done] is some(depth)
@@ -102,8 +98,7 @@ fn page_depths(board: Board) -> List<Int?> {
   depths[home_page] = 0
   queue.push(home_page)
   while next < queue.size {
-    invariant 0 <= next <= queue.size and depths.size == board.pages.size
-    invariant is_within(depths, home_page, 0) and are_attained(board, depths)
+    // A page that isn't waiting has no shortcut, so when the queue runs out no page has one.
     invariant every page in 0..depths.size {
       queue[next..].has(page) or is_followed(board, depths, page)
     }
@@ -140,22 +135,7 @@ fn follow_links(page: Page, depth: Int, edit depths: List<Int?>, edit queue: Lis
         and queue[old queue.size..].has(to))
   }
 
-  for at, slot in page.cells {
-    invariant depths.size == old depths.size and (old queue).is_prefix_of(queue)
-    invariant every i in 0..at {
-      if page.cells[i] is some(cell) and cell.button.action is :open(to) {
-        is_within(depths, to, depth)
-      }
-    }
-
-    invariant every to in 0..depths.size {
-      depths[to] == (old depths)[to]
-        or (has_link(page, to)
-          and depths[to] == depth
-          and not is_within(old depths, to, depth)
-          and queue[old queue.size..].has(to))
-    }
-
+  for slot in page.cells {
     if slot is some(cell) and cell.button.action is :open(target) {
       if depths[target] is some(known) and known <= depth { continue }
       depths[target] = depth

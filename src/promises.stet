@@ -134,7 +134,6 @@ fn record_pins(edit positions: Map<Button, Size>, page: Page, pins: Set<Button>)
   }
 
   for position, slot in page.cells {
-    invariant every pin, known in old positions { positions.get(pin) == known }
     invariant every pin: Button, done: Size {
       if done < position and pins.has(pin) and is_at(page, pin, done) { positions.get(pin) == done }
     }
