@@ -15,3 +15,24 @@
 5. The presses that I'm shown for a phrase are the fewest that it really takes from home.
 6. My old file is never changed, a damaged file is never refitted, and the new file holds exactly
    the board that was reported.
+
+## Other rules
+- A press is one link or one phrase, counted from the home page. A phrase is its words and its symbol.
+- Nearness is measured on the screen, between the centers of cells. Pins and the home button get
+  their cells first. A button with copies in several places aims for the one that's used most.
+- Links compete with phrases by their own counts of use. A tie goes to the earlier in reading order.
+- A page's added pages form a chain, named "Food 2", "Food 3" and so on, skipping names in use. The
+  link to the next has that name, and takes the last free cell. It isn't labeled "More", which is a
+  word that she may say.
+- A page's pins are repeated on its added pages, unless with the home button they'd fill over half.
+- The home button has one position on every page. It's her own link to home that's on the most pages,
+  unless its label means something else elsewhere, as "Back" may. If she has none, "🏠 Home page" is
+  added near the bottom left. Her other links to home are ordinary buttons.
+- A button that the refit adds or repeats starts with no uses.
+- Copies of one button on a page become one, with all their uses.
+- A page that couldn't be reached is refitted too, and stays out of reach.
+- A later refit treats added pages like any others, and doesn't fold them back. So to try another
+  grid, start from the original file. A second refit to the same grid changes nothing.
+- A refit is refused if a page has no room for its pins, the home button and a link onward; if the
+  pins and the home button can't each have one position; if the search for those gives up, after
+  100,000 retries; or if copies of a button add up to more uses than a file can hold.
