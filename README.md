@@ -41,7 +41,8 @@ that passed the check, and that passing means all of these. That the layout alwa
 tested, and if it didn't, the program would panic and write nothing.
 - Every phrase that she could reach is still reachable, with exactly the same words and symbol.
 - Each pinned button is still pinned, is still on its pages, and has one position on all of them.
-- Every page but home has a button that opens the home page.
+- Every page but home has a button that opens the home page. It's the same button on all of them,
+  and has one position.
 - Every page has the new grid.
 
 **Proved** for every board:

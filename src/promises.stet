@@ -8,6 +8,7 @@ pub table Promise | description: Str {
   phrases         | "every phrase stays within reach"
   pins            | "every pinned button stays on its pages, in one position"
   home            | "every page has a way home"
+  home_button     | "the home button has one position on every page"
 }
 
 pub spec fn has_grid(board: Board, grid: Grid) -> Bool {
@@ -56,12 +57,27 @@ pub spec fn has_ways_home(board: Board) -> Bool {
   }
 }
 
+// It's the same button on all of those pages, and no page has it at another position.
+pub spec fn has_steady_home(board: Board) -> Bool {
+  board.pages.size == 1
+    or any button: Button, position: Size { is_home_button(board, button, position) }
+}
+
+pub spec fn is_home_button(board: Board, button: Button, position: Size) -> Bool {
+  button.action == Action.open(home_page) and every index in 0..board.pages.size {
+    (index == home_page or is_at(board.pages[index], button, position)) and every other: Size {
+      if is_at(board.pages[index], button, other) { other == position }
+    }
+  }
+}
+
 pub spec fn keeps_promises(was: Board, now: Board, grid: Grid) -> Bool {
   has_grid(now, grid)
     and keeps_phrases(was, now)
     and keeps_pins(was, now)
     and has_steady_pins(now)
     and has_ways_home(now)
+    and has_steady_home(now)
 }
 
 // Returns a promise that the new board breaks, if there is one.
@@ -72,6 +88,7 @@ pub fn first_broken(was: Board, now: Board, grid: Grid) -> Promise? {
   if not check_phrases(was, now) { return :phrases }
   if not check_pins_kept(was, now) or not check_pins_steady(now) { return :pins }
   if not check_ways_home(now) { return :home }
+  if not check_home_steady(now) { return :home_button }
   none
 }
 
@@ -153,4 +170,30 @@ fn check_ways_home(board: Board) -> Bool {
     index == home_page
       or board.pages[index].cells.any(slot => slot?.button.action == Action.open(home_page))
   }
+}
+
+// Any page but home has the home button, so each link to home on the last page is tried.
+fn check_home_steady(board: Board) -> Bool {
+  claim if result { has_steady_home(board) }
+
+  if board.pages.size == 1 { return true }
+  for position, slot in board.pages[board.pages.size - 1].cells {
+    if slot is some(cell) and check_home_button(board, cell.button, position) { return true }
+  }
+
+  false
+}
+
+fn check_home_button(board: Board, button: Button, position: Size) -> Bool {
+  claim if result { is_home_button(board, button, position) }
+
+  if button.action != Action.open(home_page) { return false }
+  every index, page in board.pages {
+    (index == home_page or holds(page, position, button))
+      and every other in 0..page.cells.size { other == position or not holds(page, other, button) }
+  }
+}
+
+fn holds(page: Page, position: Size, button: Button) -> Bool {
+  page.cells.get(position) is some(some(cell)) and cell.button == button
 }

@@ -38,3 +38,10 @@ test "a page with no way home is caught" {
   expect broken_by(["hi yes b>1", "tea yes ."]) == :home
   expect broken_by(["hi yes b>1", "c>2 yes a>0", "tea . b>1"]) == :home
 }
+
+test "a home button that wanders, changes or has a second place is caught" {
+  expect broken_by(["hi yes b>1", "c>2 yes a>0", "a>0 . tea"]) == :home_button
+  expect broken_by(["hi yes b>1", "c>2 yes a>0", "tea . top>0"]) == :home_button
+  expect broken_by(["hi yes b>1", "c>2 yes a>0", "tea a>0 a>0"]) == :home_button
+  expect broken_by(["a>0 yes c>2", "tea yes a>0", "hi b>1 a>0"]) == :home_button
+}
