@@ -46,8 +46,10 @@ tested, and if it didn't, the program would panic and write nothing.
 - Every page has the new grid.
 
 **Proved** for every board:
-- The count of presses for a phrase is the fewest that say it from home, and a phrase has no count
-  only if it's out of reach. Putting the counts in the report, and their averages, are only tested.
+- The report's table has exactly one line for each phrase on the old board. That line has the
+  phrase's uses, the fewest presses that say it from home before and after, and the difference. It
+  has "-" for a count only if the phrase is out of reach. A library pads the columns, and that, the
+  order of the lines and the summary below them are only tested.
 - The bytes that are saved read back as exactly that board.
 - The only way that the program writes a file is by a call that refuses a name that's in use.
 

@@ -28,6 +28,17 @@ pub spec fn can_say(board: Board, phrase: Button, presses: Int) -> Bool {
   }
 }
 
+// She can say this phrase in that many presses and no fewer, or if it's none, she can't say it.
+pub spec fn is_fewest(board: Board, phrase: Button, fewest: Int?) -> Bool {
+  if fewest is some(count) {
+    can_say(board, phrase, count) and every presses: Int {
+      if can_say(board, phrase, presses) { count <= presses }
+    }
+  } else {
+    every presses: Int { not can_say(board, phrase, presses) }
+  }
+}
+
 // Returns the fewest presses for each phrase that she can reach.
 pub fn fewest_presses(board: Board) -> Map<Button, Int> {
   claim every phrase: Button {

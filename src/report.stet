@@ -1,25 +1,25 @@
 // Shows how many presses each phrase takes before and after a refit.
 import unicode
 import ./board { Board, Button }
-import ./presses
+import ./presses { has_button, is_fewest }
+import ./usage { uses_on }
 
 // A count of presses is none if no route from home leads to the phrase.
 data Row { phrase: Button, uses: Int, before: Int?, after: Int? }
 
+const heading: List<Text> = ["Phrase", "Uses", "Before", "After", "Change"]
+const alignments: List<unicode.Align> = [:left, :right, :right, :right, :right]
+
 pub fn compare(was: Board, now: Board) -> Text {
-  rows = phrase_rows(was, now)
-  var lines: List<List<Text>> = [["Phrase", "Uses", "Before", "After", "Change"]]
-  for row in rows {
-    lines.push([
-      row.phrase.label(),
-      "{row.uses}",
-      count_text(row.before),
-      count_text(row.after),
-      change_text(row),
-    ])
+  // The report begins with a table that has a true line for each phrase, and no other lines.
+  claim any rows: List<Row>, lines: List<List<Text>> {
+    are_true_rows(rows, was, now)
+      and shows_rows(lines, rows)
+      and result.starts_with(unicode.format_table(lines, alignments))
   }
 
-  var report = unicode.format_table(lines, [:left, :right, :right, :right, :right])
+  rows = phrase_rows(was, now)
+  var report = unicode.format_table(table_lines(rows), alignments)
   report.add("\nPages: {was.pages.size} before, {now.pages.size} after.\n")
   if average(rows, row => row.before) is some(before)
       and average(rows, row => row.after) is some(after) {
@@ -38,25 +38,40 @@ pub fn compare(was: Board, now: Board) -> Text {
 
 // Returns a row for each phrase on the old board, with the most used first.
 fn phrase_rows(was: Board, now: Board) -> List<Row> {
-  var uses = Map<Button, Int>()
-  for page in was.pages {
-    for slot in page.cells {
-      if slot is some(cell) and cell.button.action is :say {
-        uses.get_or_insert(cell.button, 0) += Int(cell.uses)
-      }
-    }
-  }
+  claim are_true_rows(result, was, now)
 
   before = presses.fewest_presses(was)
   after = presses.fewest_presses(now)
-  uses
-    .map((phrase, count) => Row {
-      phrase,
-      uses: count,
-      before: before.get(phrase),
-      after: after.get(phrase),
-    })
-    .sorted_by(row => -row.uses)
+  totals = usage.total_uses(was.pages)
+  var rows = List<Row>()
+  for phrase, uses in totals {
+    invariant every each: Button {
+      rows.count(row => row.phrase == each) == Int(is_phrase_on(was, each) and not _rest.has(each))
+    }
+
+    if phrase.action is :say {
+      rows.push(Row { phrase, uses, before: before.get(phrase), after: after.get(phrase) })
+    }
+  }
+
+  rows.sorted_by(row => -row.uses)
+}
+
+fn table_lines(rows: [Row]) -> List<List<Text>> {
+  claim shows_rows(result, rows)
+
+  var lines: List<List<Text>> = [heading]
+  for row in rows {
+    lines.push([
+      row.phrase.label(),
+      "{row.uses}",
+      count_text(row.before),
+      count_text(row.after),
+      change_text(row),
+    ])
+  }
+
+  lines
 }
 
 fn count_text(count: Int?) -> Text {
@@ -84,4 +99,59 @@ fn average(rows: [Row], presses_of: fn(Row) -> Int?) -> Text? {
   }
 
   if total_uses == 0.0 { none } else { (total_presses / total_uses).to_fixed(2) }
+}
+
+// ## What the table has to say
+
+// Each phrase on the old board has one row, and each row has a phrase's true numbers.
+spec fn are_true_rows(rows: [Row], was: Board, now: Board) -> Bool {
+  (every row in rows { is_true_row(row, was, now) }) and every phrase: Button {
+    rows.count(row => row.phrase == phrase) == Int(is_phrase_on(was, phrase))
+  }
+}
+
+spec fn is_phrase_on(board: Board, phrase: Button) -> Bool {
+  phrase.action is :say and any page in board.pages { has_button(page, phrase) }
+}
+
+spec fn is_true_row(row: Row, was: Board, now: Board) -> Bool {
+  is_phrase_on(was, row.phrase)
+    and row.uses == was.pages.sum(page => uses_on(page, row.phrase))
+    and is_fewest(was, row.phrase, row.before)
+    and is_fewest(now, row.phrase, row.after)
+}
+
+// Each number is under its own heading.
+spec fn shows_rows(lines: [List<Text>], rows: [Row]) -> Bool {
+  lines.size == rows.size + 1
+    and lines[0] == ["Phrase", "Uses", "Before", "After", "Change"]
+    and every i, row in rows { shows_row(lines[i + 1], row) }
+}
+
+spec fn shows_row(line: [Text], row: Row) -> Bool {
+  line.size == 5
+    and shows_phrase(line[0], row.phrase)
+    and line[1] == signed_decimal(row.uses)
+    and shows_count(line[2], row.before)
+    and shows_count(line[3], row.after)
+    and shows_change(line[4], row)
+}
+
+spec fn shows_phrase(text: [u8], phrase: Button) -> Bool {
+  text
+    == phrase.symbol.bytes
+      + (if phrase.symbol.is_empty() { "" } else { " " }).bytes
+      + phrase.words.bytes
+}
+
+spec fn shows_count(text: [u8], count: Int?) -> Bool {
+  if count is some(known) { text == signed_decimal(known) } else { text == "-" }
+}
+
+spec fn shows_change(text: [u8], row: Row) -> Bool {
+  if row.before is some(before) and row.after is some(after) and after != before {
+    text == (if after > before { "+" } else { "" }).bytes + signed_decimal(after - before)
+  } else {
+    text.is_empty()
+  }
 }
