@@ -50,10 +50,13 @@ tested, and if it didn't, the program would panic and write nothing.
   phrase's uses, the fewest presses that say it from home before and after, and the difference. It
   has "-" for a count only if the phrase is out of reach. A library pads the columns, and that, the
   order of the lines and the summary below them are only tested.
+- `refit` prints only after it has saved, and all that it prints is the report on the board that it
+  read from the old file and the board that it saved in the new one.
 - The bytes that are saved read back as exactly that board.
+- A file is read as a board only if its signature and its checksum are right.
 - The only way that the program writes a file is by a call that refuses a name that's in use.
 
 **Only tested:** that the most used buttons stay on their page and near their old places, that counts
-of use carry over, that a refit is refused only for the reasons in NOTES.md, that a damaged file is
-refused, that the file matches FORMAT.md, that a crash or a power cut leaves a whole new file or
+of use carry over, that a refit is refused only for the reasons in NOTES.md, that damage
+changes the checksum, that the file matches FORMAT.md, that a crash or a power cut leaves a whole new file or
 none, and what `pack` and `show` make.

@@ -29,6 +29,11 @@ pub fn encode(board: Board) -> List<u8> {
 }
 
 pub fn decode(file: [u8]) -> Board fails FileError {
+  // A file is read only if it has the signature, and its checksum covers all the rest.
+  claim if succeeds {
+    file.size >= 9 and file[..5] == "TALK1" and file.be32(5) == crc.crc32(0, file[9..])
+  }
+
   read_board(unseal(file)) catch cursor.Error(_) { fail FileError.bad_length }
 }
 

@@ -12,6 +12,7 @@ import ./report
 
 // No file is ever replaced, since it may be the only copy of a board that she speaks with.
 claim never uses files except [files.read, io.save_new]
+claim never uses io.save_new except [save_board]
 
 // Refits a talking board to larger buttons.
 data Options { command: Command }
@@ -36,18 +37,25 @@ fn read_file(path: Path) -> List<u8> {
 }
 
 fn load_board(path: Path) -> Board {
+  claim if succeeds {
+    any io.read(from, _) returned file { from == path and board_file.decode(file) == result }
+  }
+
   board_file.decode(read_file(path)) catch board_file.FileError(e) {
     fail Failure.bad_input("{path}: {e.message}")
   }
 }
 
 fn save_board(path: Path, board: Board) {
-  claim before io.save_new(_, file, _) { board_file.decode(file) == board }
+  claim before io.save_new(to, file, _) { to == path and board_file.decode(file) == board }
+  claim if succeeds { io.save_new returned _ }
 
   io.save_new(path, board_file.encode(board)) catch e { fail Failure.write_failed("{e}") }
 }
 
 fn print(text: Str) {
+  claim if succeeds { io.printed() == text.bytes }
+
   io.with_stdout(add => add(text)) catch e {
     fail Failure.write_failed("the output is incomplete: {e}")
   }
@@ -56,6 +64,19 @@ fn print(text: Str) {
 fn refit_file(source: Path, new: Path, grid: NewGrid) {
   claim before save_board(_, saved) {
     last load_board returned loaded and promises.keeps_promises(loaded, saved, grid)
+  }
+
+  // She's shown a report only once the new board has been saved.
+  claim before print(_) { save_board returned _ }
+
+  // All that she's shown is the comparison of the board in the old file with the one in the new.
+  claim save_board.calls.size <= 1
+  claim if succeeds {
+    any load_board(from) returned loaded {
+      any save_board(to, saved) returned _ {
+        from == source and to == new and io.printed() == report.compare(loaded, saved).bytes
+      }
+    }
   }
 
   was = load_board(source)
