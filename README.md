@@ -39,7 +39,11 @@ the output can't be written, as when that file already exists.
 **Checked on every refit,** before anything is saved. It's proved that `refit` saves only a board
 that passed the check, and that passing means all of these. That the layout always passes is only
 tested, and if it didn't, the program would panic and write nothing.
-- Every phrase that she could reach is still reachable, with exactly the same words and symbol.
+- Every phrase that she could reach is still reachable, with exactly the same words and symbol,
+  and no other phrase is.
+- Each old page's buttons are all on that page or on the chain of pages that were added for it,
+  with the same counts of use. A link still opens the same page. The only new buttons are unused
+  links to home or to the chain's added pages.
 - Each pinned button is still pinned, is still on its pages, and has one position on all of them.
 - Every page but home has a button that opens the home page. It's the same button on all of them,
   and has one position.
@@ -56,7 +60,6 @@ tested, and if it didn't, the program would panic and write nothing.
 - A file is read as a board only if its signature and its checksum are right.
 - The only way that the program writes a file is by a call that refuses a name that's in use.
 
-**Only tested:** that the most used buttons stay on their page and near their old places, that counts
-of use carry over, that a refit is refused only for the reasons in NOTES.md, that damage
+**Only tested:** that the most used buttons stay on their page and near their old places, that a refit is refused only for the reasons in NOTES.md, that damage
 changes the checksum, that the file matches FORMAT.md, that a crash or a power cut leaves a whole new file or
 none, and what `pack` and `show` make.

@@ -1,6 +1,7 @@
 // What every refit promises her, and the check that decides whether a new board keeps it. The check
 // shares no code with the layout, which is free to change.
 import ./board { Action, Board, Button, Grid, Page, home_page }
+import ./chains { keeps_buttons }
 import ./presses { can_say, has_button, has_link }
 
 pub table Promise | description: Str {
@@ -9,6 +10,8 @@ pub table Promise | description: Str {
   pins            | "every pinned button stays on its pages, in one position"
   home            | "every page has a way home"
   home_button     | "the home button has one position on every page"
+  new_phrases     | "she can say nothing that she couldn't before"
+  buttons         | "each page's buttons, links and counts of use stay with it, and no others are added"
 }
 
 pub spec fn has_grid(board: Board, grid: Grid) -> Bool {
@@ -23,6 +26,9 @@ pub spec fn keeps_phrases(was: Board, now: Board) -> Bool {
     }
   }
 }
+
+// She can't say anything new, even a phrase that was on a page that she couldn't reach.
+pub spec fn adds_no_phrases(was: Board, now: Board) -> Bool { keeps_phrases(now, was) }
 
 // Each pinned button is still pinned, and is still on each page that had it.
 pub spec fn keeps_pins(was: Board, now: Board) -> Bool {
@@ -78,6 +84,8 @@ pub spec fn keeps_promises(was: Board, now: Board, grid: Grid) -> Bool {
     and has_steady_pins(now)
     and has_ways_home(now)
     and has_steady_home(now)
+    and adds_no_phrases(was, now)
+    and keeps_buttons(was, now)
 }
 
 // Returns a promise that the new board breaks, if there is one.
@@ -85,18 +93,22 @@ pub fn first_broken(was: Board, now: Board, grid: Grid) -> Promise? {
   claim if result is none { keeps_promises(was, now, grid) }
 
   if not now.pages.all(page => page.grid == grid) { return :grid }
-  if not check_phrases(was, now) { return :phrases }
+  if broken_by_phrases(was, now) is some(promise) { return promise }
   if not check_pins_kept(was, now) or not check_pins_steady(now) { return :pins }
   if not check_ways_home(now) { return :home }
   if not check_home_steady(now) { return :home_button }
+  if not chains.check_buttons_kept(was, now) { return :buttons }
   none
 }
 
-fn check_phrases(was: Board, now: Board) -> Bool {
-  claim if result { keeps_phrases(was, now) }
+fn broken_by_phrases(was: Board, now: Board) -> Promise? {
+  claim if result is none { keeps_phrases(was, now) and adds_no_phrases(was, now) }
 
-  reachable = presses.fewest_presses(now)
-  presses.fewest_presses(was).all((phrase, _) => reachable.has(phrase))
+  before = presses.fewest_presses(was)
+  after = presses.fewest_presses(now)
+  if not before.all((phrase, _) => after.has(phrase)) { return :phrases }
+  if not after.all((phrase, _) => before.has(phrase)) { return :new_phrases }
+  none
 }
 
 fn check_pins_kept(was: Board, now: Board) -> Bool {

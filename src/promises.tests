@@ -45,3 +45,15 @@ test "a home button that wanders, changes or has a second place is caught" {
   expect broken_by(["hi yes b>1", "c>2 yes a>0", "tea a>0 a>0"]) == :home_button
   expect broken_by(["a>0 yes c>2", "tea yes a>0", "hi b>1 a>0"]) == :home_button
 }
+
+test "a phrase that she never had, or couldn't reach, is caught" {
+  expect broken_by(["hi yes b>1", "c>2 yes a>0", "tea cake a>0"]) == :new_phrases
+  cut_off = sketch_board(["hi . .", "secret . a>0"])
+  expect first_broken(cut_off, sketch_board(["hi b>1 .", "secret . a>0"]), grid) == :new_phrases
+}
+
+test "a count of uses that's lost is caught" {
+  used = sketch_board(["hi:3 . ."])
+  expect first_broken(used, used, grid) is none
+  expect first_broken(used, sketch_board(["hi . ."]), grid) == :buttons
+}
