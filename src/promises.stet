@@ -107,7 +107,8 @@ fn broken_by_phrases(was: Board, now: Board) -> Promise? {
   before = presses.fewest_presses(was)
   after = presses.fewest_presses(now)
   if not before.all((phrase, _) => after.has(phrase)) { return :phrases }
-  if not after.all((phrase, _) => before.has(phrase)) { return :new_phrases }
+  if after.size != before.size { return :new_phrases }
+  proof pigeonhole(before.keys(), phrase => phrase, after.keys())
   none
 }
 
