@@ -21,9 +21,9 @@
 - Nearness is measured on the screen, between the centers of cells. Pins and the home button get
   their cells first. A button with copies in several places aims for the one that's used most.
 - Links compete with phrases by their own counts of use. A tie goes to the earlier in reading order.
-- A page's added pages form a chain, named "Food 2", "Food 3" and so on, skipping names in use. The
-  link to the next has that name, and takes the last free cell. It isn't labeled "More", which is a
-  word that she may say.
+- A page's added pages form a chain, named "Food 2", "Food 3" and so on, skipping any name that
+  a page has, or whose link would look like one of her buttons. The link to the next has "⏩" and
+  that name, and takes the last free cell. It isn't labeled "More", which is a word that she may say.
 - A page's pins are repeated on its added pages, unless with the home button they'd fill over half.
 - The home button has one position on every page. It's her own link to home that's on the most pages,
   unless its label means something else elsewhere, as "Back" may. If she has none, "🏠 Home page" is

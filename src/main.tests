@@ -1,5 +1,6 @@
 // These tests run the real main on a simulated machine.
 import server/scenarios { CommandResult, check_all_or_nothing, read_file_bytes, run_command }
+import ./samples { sketch_board }
 
 const maya: [u8] = embed "../examples/maya.json"
 
@@ -79,6 +80,24 @@ test "a refit that can't be done says why, and writes nothing" with scenarios {
       == failure(2, "--grid: must have at least 3 cells (see --help)")
     expect run_command("refit old new --grid {each("0x9", "33x1", "3", "3x4x5", "3x-4")}")
       == failure(2, "--grid must be ROWSxCOLUMNS, each from 1 to 32, as in 3x4 (see --help)")
+    expect read_file_bytes("new") is none
+  })
+}
+
+// Saves the board, and returns how a refit of it to one row of three cells ends.
+fn refit_to_row(board: Board) -> CommandResult {
+  scenarios.write_file("odd", board_file.encode(board))
+  run_command("refit odd new --grid 1x3")
+}
+
+test "pins that clash, and counts that are too large, are explained" with scenarios {
+  with_tool(() => {
+    expect refit_to_row(sketch_board(["b>1", "a b", "b c", "a c"], pins: "a b c"))
+      == failure(1, """
+        the pins and the home button can't each keep one position on a 1x3 grid. Unpin a button, or choose a grid with more cells.
+        """)
+    expect refit_to_row(sketch_board(["a:4294967295 a:1"]))
+      == failure(1, `the copies of "a" on one page have more uses than a file can hold`)
     expect read_file_bytes("new") is none
   })
 }

@@ -50,7 +50,7 @@ fn lay_out(board: Board, grid: NewGrid) -> Board {
     fail if e == :gave_up { Refusal.search_gave_up } else { Refusal.pins_clash }
   }
 
-  var names = PageNames { used: Set.of(board.pages.map(page => page.name)) }
+  var names = PageNames { used: names_in_use(board) }
   var kept = List<Page>(), added = List<Page>()
   for each in contents {
     var pages = fit_page(each, grid, positions, board.pages.size + added.size, edit names)
@@ -142,6 +142,24 @@ fn to_cell(item: Item) -> Cell {
 
 // Names the added pages "Food 2", "Food 3" and so on, and skips any name that's in use.
 type PageNames { used: Set<Text>, last_numbers: Map<Text, Int> = Map() }
+
+// A name is also in use if a link to it would look like one of her buttons.
+fn names_in_use(board: Board) -> Set<Text> {
+  var used = Set.of(board.pages.map(page => page.name))
+  for page in board.pages {
+    for slot in page.cells {
+      if slot is some(cell) and name_in_label(cell.button) is some(name) { used.add(name) }
+    }
+  }
+
+  used
+}
+
+fn name_in_label(button: Button) -> Text? {
+  start = if button.symbol.is_empty() { button.words[..] } else { button.symbol[..] }
+  if not start.starts_with(next_page_symbol) { return none }
+  copy try button.label().strip_prefix("{next_page_symbol} ")
+}
 
 fn PageNames.next(edit self, base: Str) -> Text {
   edit number = @last_numbers.get_or_insert(base, 1)

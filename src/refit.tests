@@ -1,4 +1,5 @@
-import random
+import ./model { cells_of, uses_of }
+import ./random_boards { Kind, random_case }
 import ./samples { sketch_board, sketches_of }
 
 const two_by_two = Grid { rows: 2, columns: 2 }
@@ -45,6 +46,15 @@ test "an added page doesn't take the name of another" {
   expect fit_board(sample, two_by_two).pages.map(page => page.name) == ["A", "A 2", "A 3"]
 }
 
+test "a link to an added page doesn't look like one of her buttons" {
+  var sample = sketch_board(["a b c d e b>1", "f top>0"])
+  (symbol, words) = each(("⏩", "A 2"), ("", "⏩ A 2"))
+  sample.pages[1].cells[1] = Cell { button: Button { words, symbol, action: :open(0) }, uses: 0 }
+  now = fit_board(sample, two_by_two)
+  expect now.pages.map(page => page.name) == ["A", "B", "A 3"]
+  expect fit_board(now, two_by_two) == now
+}
+
 test "pins that can't fit are refused" {
   expect fitted(["a b c d e"], two_by_two, pins: "a b c d") fails :crowded("A", 5)
   expect fitted(["b>1", "a b c d"], two_by_two, pins: "a b c d") fails :crowded("B", 5)
@@ -63,50 +73,62 @@ test "copies on one page become one button, if the file can hold their count" {
 // ## Random boards
 // `fit_board` checks its own promises, so these tests look at what that check leaves out.
 
-// The words come from a short list, so that pages share buttons and some have one twice.
-fn random_board(edit rng: random.Rng) -> Board {
-  page_count = 1 + rng.below(5)
-  var pages = List<Page>(), pins = List<Button>()
-  for index in 0..page_count {
-    grid = Grid { rows: 1 + rng.below(6), columns: 1 + rng.below(6) }
-    var cells = List<Cell?>()
-    for _ in 0..grid.size() {
-      button = random_button(edit rng, page_count)
-      uses = u32(rng.below(4) * rng.below(50))
-      cells.push(if rng.below(5) == 0 { none } else { Cell { button, uses } })
+// Refits the board, and expects a refusal exactly when the model has a reason for one.
+fn refusal_of(was: Board, grid: Grid) -> Refusal? {
+  needs = model.needs_of(was, grid)
+  if needs.find_where(each => each.fewest_cells() > grid.size()) is some(index) {
+    crowded = Refusal.crowded(was.pages[index].name, needs[index].fewest_cells())
+    expect fit_board(was, grid) fails refusal and refusal == crowded
+    return crowded
+  }
+
+  if not model.can_anchor(needs, grid) {
+    expect fit_board(was, grid) fails :pins_clash
+    return :pins_clash
+  }
+
+  overused = model.overused_words(was)
+  if overused.first() is some(first) {
+    expect fit_board(was, grid) fails :too_many_uses(words) and overused.has(words)
+    return :too_many_uses(first)
+  }
+
+  expect fit_board(was, grid) succeeds
+  none
+}
+
+test "a refit is refused only if it has to be, and for the right reason" (seed: u64, kind: Kind) {
+  (was, grid) = random_case(seed, kind)
+  _ = refusal_of(was, grid)
+}
+
+test "the tangled boards reach every refusal, and often fit with more pins than cells" {
+  var refusals = List<Refusal>(), tight_fits = 0
+  for seed in 0..1000 {
+    (was, grid) = random_case(u64(seed), :tangled)
+    if refusal_of(was, grid) is some(refusal) {
+      refusals.push(refusal)
+    } else if was.pins.size > grid.size() {
+      tight_fits += 1
     }
-
-    pages.push(Page { name: "P{index}", grid, cells })
   }
 
-  for _ in 0..rng.below(9) { pins.push(random_button(edit rng, page_count)) }
-  Board { pins, pages }
+  expect refusals.count(refusal => refusal is :crowded(_, _)) >= 10
+  expect refusals.count(refusal => refusal is :pins_clash) >= 10
+  expect refusals.count(refusal => refusal is :too_many_uses(_)) >= 10
+  expect tight_fits >= 10
 }
 
-fn random_button(edit rng: random.Rng, page_count: Size) -> Button {
-  if rng.below(6) > 0 {
-    return Button { words: "w{rng.below(15)}", symbol: "s{rng.below(2)}", action: :say }
-  }
-
-  Button { words: "link {rng.below(6)}", symbol: "", action: :open(rng.below(page_count)) }
-}
-
-// Returns a random board and a refit of it, unless its pins don't fit.
-fn random_refit(seed: u64) -> (Board, Board)? {
-  var rng = random.new(seed)
-  was = random_board(edit rng)
-  grid = Grid { rows: 1 + rng.below(4), columns: 3 + rng.below(2) }
-  now = fit_board(was, grid) catch refusal {
-    // There's always room if each pin, the way home and the way onward can have a cell to itself.
-    expect was.pins.size + 2 > grid.size()
-    expect refusal is :crowded(_, _) | :pins_clash
+// Returns a random board and a refit of it, unless that's refused.
+fn random_refit(seed: u64, kind: Kind) -> (Board, Board)? {
+  (was, grid) = random_case(seed, kind)
+  now = fit_board(was, grid) catch _ {
+    expect refusal_of(was, grid) is not none
     return none
   }
 
   (was, now)
 }
-
-fn cells_of(page: Page) -> List<Cell> { page.cells.filter_map(slot => slot) }
 
 // Returns the cells of an old page, and then of each page that was added for it.
 fn chain(was: Board, now: Board, index: Size) -> List<List<Cell>> {
@@ -120,12 +142,11 @@ fn chain(was: Board, now: Board, index: Size) -> List<List<Cell>> {
   pages
 }
 
-fn uses_of(cells: [Cell], button: Button) -> Int {
-  cells.filter(cell => cell.button == button).sum(cell => Int(cell.uses))
-}
-
-test "every button stays with its page and keeps its count, and no phrase is invented" (seed: u64) {
-  (was, now) = random_refit(seed) else return
+test "every button stays with its page and keeps its count, and no phrase is invented" (
+  seed: u64,
+  kind: Kind,
+) {
+  (was, now) = random_refit(seed, kind) else return
   for index, page in was.pages {
     before = cells_of(page)
     after = chain(was, now, index).flat_map(cells => cells)
@@ -143,8 +164,11 @@ test "every button stays with its page and keeps its count, and no phrase is inv
   }
 }
 
-test "no phrase is farther than one that she uses less, or moves while there's room" (seed: u64) {
-  (was, now) = random_refit(seed) else return
+test "no phrase is farther than one that she uses less, or moves while there's room" (
+  seed: u64,
+  kind: Kind,
+) {
+  (was, now) = random_refit(seed, kind) else return
   for index in 0..was.pages.size {
     pages = chain(was, now, index)
     phrases = pages.map(
@@ -159,7 +183,7 @@ test "no phrase is farther than one that she uses less, or moves while there's r
   }
 }
 
-test "a second refit to the same grid changes nothing" (seed: u64) {
-  (_, now) = random_refit(seed) else return
+test "a second refit to the same grid changes nothing" (seed: u64, kind: Kind) {
+  (_, now) = random_refit(seed, kind) else return
   expect fit_board(now, now.pages[0].grid) == now
 }

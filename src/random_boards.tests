@@ -1,0 +1,90 @@
+// Random boards for the tests.
+import random
+import ./board { Board, Button, Cell, Grid, Page, Side }
+
+// A roomy board has large pages and a few pins. A tangled one has many small pages that are mostly
+// pins, and gets a grid that they may only just fit.
+pub type Kind = roomy | tangled
+
+// Returns a board, and a grid to refit it to.
+pub fn random_case(seed: u64, kind: Kind) -> (Board, Grid) {
+  var rng = random.new(seed)
+  match kind {
+    :roomy => (roomy_board(edit rng), Grid { rows: 1 + rng.below(4), columns: 3 + rng.below(2) })
+    :tangled => (tangled_board(edit rng), small_grids[rng.below(small_grids.size)])
+  }
+}
+
+const small_grids = [
+  Grid { rows: 1, columns: 3 },
+  Grid { rows: 3, columns: 1 },
+  Grid { rows: 2, columns: 2 },
+  Grid { rows: 1, columns: 4 },
+  Grid { rows: 5, columns: 1 },
+  Grid { rows: 3, columns: 2 },
+]
+
+// The words come from a short list, so that pages share buttons and some have one twice.
+fn roomy_board(edit rng: random.Rng) -> Board {
+  page_count = 1 + rng.below(5)
+  var pages = List<Page>(), pins = List<Button>()
+  for index in 0..page_count {
+    grid = Grid { rows: 1 + rng.below(6), columns: 1 + rng.below(6) }
+    var cells = List<Cell?>()
+    for _ in 0..grid.size() {
+      button = roomy_button(edit rng, page_count)
+      uses = u32(rng.below(4) * rng.below(50))
+      cells.push(if rng.below(5) == 0 { none } else { Cell { button, uses } })
+    }
+
+    pages.push(Page { name: "P{index}", grid, cells })
+  }
+
+  for _ in 0..rng.below(9) { pins.push(roomy_button(edit rng, page_count)) }
+  Board { pins, pages }
+}
+
+fn roomy_button(edit rng: random.Rng, page_count: Size) -> Button {
+  if rng.below(6) > 0 {
+    return Button { words: "w{rng.below(15)}", symbol: "s{rng.below(2)}", action: :say }
+  }
+
+  Button { words: "link {rng.below(6)}", symbol: "", action: :open(rng.below(page_count)) }
+}
+
+// Its pages share names, and have names and labels that a refit would choose for what it adds.
+fn tangled_board(edit rng: random.Rng) -> Board {
+  page_count = 1 + rng.below(12)
+  pins =
+    List.filled_by(3 + rng.below(4), i => Button { words: "pin {i}", symbol: "", action: :say })
+  others = List.filled_by(5, _ => awkward_button(edit rng, page_count))
+  is_worn = rng.below(8) == 0
+  var pages = List<Page>()
+  for _ in 0..page_count {
+    grid = Grid { rows: 1 + rng.below(2), columns: 2 + rng.below(2) }
+    var cells = List<Cell?>()
+    for position in 0..grid.size() {
+      button = if position < 2 {
+        pins[rng.below(pins.size)]
+      } else {
+        others[rng.below(others.size)]
+      }
+
+      uses =
+        u32(if is_worn and rng.below(2) == 0 { 0xffff_ffff - rng.below(3) } else { rng.below(4) })
+      cells.push(Cell { button, uses })
+    }
+
+    rng.shuffle(edit cells)
+    pages.push(Page { name: ["P", "P 2", "Q"][rng.below(3)], grid, cells })
+  }
+
+  Board { pins: pins + others[..rng.below(2)], pages }
+}
+
+fn awkward_button(edit rng: random.Rng, page_count: Size) -> Button {
+  (symbol, words) =
+    [("🏠", "Home page"), ("⏩", "P 3"), ("", "back"), ("", "top"), ("", "")][rng.below(5)]
+  if rng.below(3) == 0 { return Button { words, symbol, action: :say } }
+  Button { words, symbol, action: :open(rng.below(2) * rng.below(page_count)) }
+}
