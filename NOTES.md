@@ -19,7 +19,11 @@
 ## Other rules
 - A press is one link or one phrase, counted from the home page. A phrase is its words and its symbol.
 - Nearness is measured on the screen, between the centers of cells. Pins and the home button get
-  their cells first. A button with copies in several places aims for the one that's used most.
+  their cells first, and one of them is kept from a nearer cell only by another on its pages. The
+  other buttons move as little as they can in all, by the square of each distance. The most used one
+  on a new page counts 2,001 times as much as an unused one, and the rest in proportion.
+- A button with copies in several places aims for its most used copy on the page where it's used
+  most. A tie goes to the earlier.
 - Links compete with phrases by their own counts of use. A tie goes to the earlier in reading order.
 - A page's added pages form a chain, named "Food 2", "Food 3" and so on, skipping any name that
   a page has, or whose link would look like one of her buttons. The link to the next has "⏩" and

@@ -19,24 +19,54 @@ data Choice { position: Size, rank: Size }
 // `pages` has the anchors on each page.
 pub fn choose_positions(pages: [List<Item>], grid: Grid) -> Map<Button, Size> fails NoPositions {
   anchors = hardest_first(pages)
-  choices = search(anchors, grid, max_retries)
+  var positions = traded(anchors, grid, search(anchors, grid, max_retries))
+  settle(anchors, grid, edit positions)
+  positions
+}
 
-  // The search serves the first anchors best. Anchors that share a position can move together
-  // without a clash, so those groups now trade positions for the good of all.
+// The search serves the first anchors best. Anchors that share a position can move together without
+// a clash, so those groups now trade positions for the good of all.
+fn traded(anchors: [Anchor], grid: Grid, choices: [Choice]) -> Map<Button, Size> {
   var sharing = Map<Size, List<Item>>()
   for i, choice in choices {
     sharing.get_or_insert(choice.position, []).push(anchors[i].item)
   }
 
   groups = sharing.values()
-  traded = nearest_positions(groups.map(group => placing.combined(group)), grid, grid.positions())
+  nearest = nearest_positions(groups.map(group => placing.combined(group)), grid, grid.positions())
 
   var positions = Map<Button, Size>()
   for i, group in groups {
-    for item in group { positions[item.button] = traded[i] }
+    for item in group { positions[item.button] = nearest[i] }
   }
 
   positions
+}
+
+// A trade can drag an anchor along with its group, away from a cell that's free on its own pages.
+// So anchors move to nearer cells, the most used first, until none can.
+fn settle(anchors: [Anchor], grid: Grid, edit positions: Map<Button, Size>) {
+  var taken = List.filled(grid.size(), Set<Size>())
+  for anchor in anchors { taken[positions[anchor.item.button]].extend(anchor.pages) }
+
+  by_use = anchors.sorted_by(anchor => -anchor.item.uses)
+  var is_settled = false
+  while not is_settled {
+    is_settled = true
+    for anchor in by_use {
+      edit position = positions[anchor.item.button]
+      nearest = open_positions(anchor, grid, taken).first() else continue
+      if anchor.distance_to(grid, nearest) >= anchor.distance_to(grid, position) { continue }
+      for page in anchor.pages { _ = taken[position].swap_remove(page) }
+      taken[nearest].extend(anchor.pages)
+      position = nearest
+      is_settled = false
+    }
+  }
+}
+
+fn Anchor.distance_to(self, grid: Grid, position: Size) -> Int {
+  squared_distance(@item.place, center(grid, position))
 }
 
 // An anchor on many pages has the fewest positions to choose from. One that's on a single page
@@ -79,7 +109,7 @@ fn search(anchors: [Anchor], grid: Grid, retry_limit: Size) -> List<Choice> {
 fn open_positions(anchor: Anchor, grid: Grid, taken: [Set<Size>]) -> List<Size> {
   open = grid.positions()
     .filter(position => not anchor.pages.any(page => taken[position].has(page)))
-    .sorted_by(position => squared_distance(anchor.item.place, center(grid, position)))
+    .sorted_by(position => anchor.distance_to(grid, position))
   nearest_unused = open.first_where(position => taken[position].is_empty())
   open.filter(position => not taken[position].is_empty() or position == nearest_unused)
 }

@@ -27,6 +27,11 @@ test "neighbors that want one cell stay in order" {
   expect chosen(["a:8 b:9 . . . ."], one_row) == [0, 1]
 }
 
+test "an anchor doesn't follow another that has to make way" {
+  // a gives the left cell to c, but nothing on b's page wants it.
+  expect chosen(["c:90 . a:1 . . . . . .", "a . .", "b . ."], one_row) == [1, 0, 0]
+}
+
 test "a choice that leads to a dead end is undone" {
   // a and b would both stay on the left, but the chain a-c-d-b needs them on different sides.
   pages = ["a:9 c", "a .", "a .", "b:8 d", "b .", "b .", "c d"]

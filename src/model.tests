@@ -85,3 +85,66 @@ pub fn overused_words(board: Board) -> List<Text> {
       .map(button => button.words)
   })
 }
+
+// ## Nearness
+
+// A place on a screen that's 960 wide and high. It's exact for the random boards' grids.
+pub data Place { x: Int, y: Int }
+
+pub fn place_of(grid: Grid, position: Int) -> Place {
+  width = 960 / grid.columns
+  height = 960 / grid.rows
+  Place {
+    x: position % grid.columns * width + width / 2,
+    y: position / grid.columns * height + height / 2,
+  }
+}
+
+// Where her hand expects a button, and how much she uses it.
+pub data Habit { place: Place, uses: Int }
+
+// Returns the squared distance from the expected place to a cell.
+pub fn Habit.reach(self, grid: Grid, position: Int) -> Int {
+  to = place_of(grid, position)
+  (to.x - @place.x).pow(2) + (to.y - @place.y).pow(2)
+}
+
+pub fn positions_of(page: Page, button: Button) -> List<Int> {
+  List.filled_by(page.cells.size, at => Int(at)).filter(at => page.cells[at]?.button == button)
+}
+
+// Returns none if the button is on none of the pages.
+pub fn habit_of(pages: [Page], button: Button) -> Habit? {
+  page = try pages
+    .filter(each => buttons_of(each).has(button))
+    .max_by(each => uses_of(cells_of(each), button))
+  position = try positions_of(page, button).max_by(at => page.cells[at]?.uses else 0)
+  Habit { place: place_of(page.grid, position), uses: uses_of(pages.flat_map(cells_of), button) }
+}
+
+// A cell of a new page, with the habit for its button unless it's empty.
+pub data Seat { position: Int, habit: Habit? }
+
+// Returns true if no exchange among the seats, of any length, moves the buttons less in all.
+pub fn is_nearest(seats: [Seat], grid: Grid) -> Bool {
+  most_uses = seats.filter_map(seat => seat.habit?.uses).max() else 0
+
+  // This is the cheapest run of moves that starts at one seat and ends at another.
+  var costs = seats.map(from => seats.map(to => {
+    habit = from.habit else return 0
+    weight = 1 + 2000 * habit.uses / max(most_uses, 1)
+    weight * (habit.reach(grid, to.position) - habit.reach(grid, from.position))
+  }))
+
+  for via in 0..seats.size {
+    for from in 0..seats.size {
+      for to in 0..seats.size {
+        costs[from][to] = min(costs[from][to], costs[from][via] + costs[via][to])
+      }
+
+      if costs[from][from] < 0 { return false }
+    }
+  }
+
+  true
+}

@@ -45,7 +45,7 @@ fn lay_out(board: Board, grid: NewGrid) -> Board {
     contents.push(sort_out(page.name, items[index], pins, home, index == home_page, grid))
   }
 
-  anchors_by_page = contents.map(each => placing.merged(each.fixed + each.repeated))
+  anchors_by_page = contents.flat_map(each => [each.fixed, each.repeated])
   positions = anchors.choose_positions(anchors_by_page, grid) catch e {
     fail if e == :gave_up { Refusal.search_gave_up } else { Refusal.pins_clash }
   }

@@ -1,4 +1,4 @@
-import ./model { cells_of, uses_of }
+import ./model { Habit, Seat, buttons_of, cells_of, habit_of, positions_of, uses_of }
 import ./random_boards { Kind, random_case }
 import ./samples { sketch_board, sketches_of }
 
@@ -38,6 +38,11 @@ test "a pin has one position, even if it had several, and is repeated on added p
 test "pins aren't repeated if they'd take over half of an added page" {
   expect fitted(["yes no a:3 / . b:2 c:1"], two_by_two, pins: "yes no")[1]
     == "A 2: . c:1 / Home_page>0 b:2"
+}
+
+test "the home button may have the cell of a pin that it never meets" {
+  expect fitted(["a:3 b:2 c:1 / yes:9 . no:9"], two_by_two, pins: "yes no")[1]
+    == "A 2: b:2 c:1 / Home_page>0 ."
 }
 
 test "an added page doesn't take the name of another" {
@@ -130,9 +135,9 @@ fn random_refit(seed: u64, kind: Kind) -> (Board, Board)? {
   (was, now)
 }
 
-// Returns the cells of an old page, and then of each page that was added for it.
-fn chain(was: Board, now: Board, index: Size) -> List<List<Cell>> {
-  var pages: List<List<Cell>> = [cells_of(now.pages[index])]
+// Returns the refitted page, and then each page that was added for it.
+fn chain(was: Board, now: Board, index: Size) -> List<Page> {
+  var pages: List<Page> = [now.pages[index]]
   for cell in cells_of(now.pages[index]) {
     if cell.button.action is :open(next) and next >= was.pages.size {
       pages.append(chain(was, now, next))
@@ -149,7 +154,7 @@ test "every button stays with its page and keeps its count, and no phrase is inv
   (was, now) = random_refit(seed, kind) else return
   for index, page in was.pages {
     before = cells_of(page)
-    after = chain(was, now, index).flat_map(cells => cells)
+    after = chain(was, now, index).flat_map(cells_of)
     for cell in before {
       expect after.any(other => other.button == cell.button)
       expect uses_of(after, cell.button) == uses_of(before, cell.button)
@@ -170,7 +175,7 @@ test "no phrase is farther than one that she uses less, or moves while there's r
 ) {
   (was, now) = random_refit(seed, kind) else return
   for index in 0..was.pages.size {
-    pages = chain(was, now, index)
+    pages = chain(was, now, index).map(cells_of)
     phrases = pages.map(
       cells => cells.filter(cell => cell.button.action is :say and not was.pins.has(cell.button))
     )
@@ -186,4 +191,146 @@ test "no phrase is farther than one that she uses less, or moves while there's r
 test "a second refit to the same grid changes nothing" (seed: u64, kind: Kind) {
   (_, now) = random_refit(seed, kind) else return
   expect fit_board(now, now.pages[0].grid) == now
+}
+
+test "her home button has one position, and is on every page but home" (seed: u64, kind: Kind) {
+  (was, now) = random_refit(seed, kind) else return
+  home = model.home_button(was)
+  expect Set.of(now.pages.flat_map(page => positions_of(page, home))).size <= 1
+  expect now.pages[1..].all(page => positions_of(page, home).size == 1)
+}
+
+test "each page has its anchors, and as many of the most used buttons as fit" (
+  seed: u64,
+  kind: Kind,
+) {
+  (was, now) = random_refit(seed, kind) else return
+  grid = now.pages[0].grid
+  for index, needs in model.needs_of(was, grid) {
+    cells = cells_of(was.pages[index])
+    var waiting = needs.loose.sorted_by(button => -uses_of(cells, button))
+    pages = chain(was, now, index)
+    for step, page in pages {
+      var expected = if step == 0 { copy needs.anchors } else { copy needs.added_anchors }
+      room = grid.size() - expected.size
+      if pages.get(step + 1) is some(next) {
+        expect waiting.size > room
+        last_free =
+          page.cells.last_where(slot => not expected.any(anchor => slot?.button == anchor))
+        some(some(link)) = last_free else panic("the last free cell has no link")
+        expect link.button.action is :open(to) and now.pages[to] == next
+        expect link.button.label() == "⏩ {next.name}"
+        expected.append([link.button] + waiting[..room - 1])
+        waiting.remove_range(0, room - 1)
+      } else {
+        expected.extend(waiting)
+      }
+
+      expect Set.of(buttons_of(page)) == Set.of(expected) and cells_of(page).size == expected.size
+    }
+  }
+}
+
+// ## Nearness on random boards
+
+// Returns the cells of a new page that are empty, or have one of the old page's loose buttons.
+fn loose_seats(page: Page, old_page: Page, loose: [Button]) -> List<Seat> {
+  var seats = List<Seat>()
+  for position, slot in page.cells {
+    if slot is not some(cell) {
+      seats.push(Seat { position, habit: none })
+    } else if loose.has(cell.button) {
+      seats.push(Seat { position, habit: habit_of([old_page], cell.button) })
+    }
+  }
+
+  seats
+}
+
+test "no other arrangement of a page's loose buttons moves them less" (seed: u64, kind: Kind) {
+  (was, now) = random_refit(seed, kind) else return
+  for index, needs in model.needs_of(was, now.pages[0].grid) {
+    for page in chain(was, now, index) {
+      expect model.is_nearest(loose_seats(page, was.pages[index], needs.loose), page.grid)
+    }
+  }
+}
+
+// This doesn't depend on how the layout weighs a move.
+test "no button gives up a nearer cell to an empty one, or to a less used button that gains less" (
+  seed: u64,
+  kind: Kind,
+) {
+  (was, now) = random_refit(seed, kind) else return
+  grid = now.pages[0].grid
+  for index, needs in model.needs_of(was, grid) {
+    for page in chain(was, now, index) {
+      seats = loose_seats(page, was.pages[index], needs.loose)
+      for seat in seats {
+        habit = seat.habit else continue
+        for nearer in seats {
+          loss = habit.reach(grid, seat.position) - habit.reach(grid, nearer.position)
+          if loss <= 0 { continue }
+          rival = nearer.habit else panic("a nearer cell is empty")
+          gain = rival.reach(grid, seat.position) - rival.reach(grid, nearer.position)
+          expect gain > 0 and (rival.uses > habit.uses or gain >= loss)
+        }
+      }
+    }
+  }
+}
+
+// A home button that the refit adds aims for the bottom left corner.
+fn anchor_habit(was: Board, anchor: Button) -> Habit {
+  habit_of(was.pages, anchor) else Habit { place: model.Place { x: 0, y: 960 }, uses: 0 }
+}
+
+fn anchors_on(was: Board, now: Board) -> List<Button> {
+  home = model.home_button(was)
+  Set.of(now.pages.flat_map(buttons_of).filter(button => button == home or was.pins.has(button)))
+    .keys()
+}
+
+fn position_on(pages: [Page], anchor: Button) -> Int {
+  pages.flat_map(page => positions_of(page, anchor))[0]
+}
+
+test "an anchor is kept from a nearer cell only by another anchor on its pages" (
+  seed: u64,
+  kind: Kind,
+) {
+  (was, now) = random_refit(seed, kind) else return
+  grid = now.pages[0].grid
+  anchors = anchors_on(was, now)
+  for anchor in anchors {
+    habit = anchor_habit(was, anchor)
+    pages = now.pages.filter(page => buttons_of(page).has(anchor))
+    reach = habit.reach(grid, position_on(pages, anchor))
+    for position in 0..grid.size() {
+      if habit.reach(grid, position) >= reach { continue }
+      expect pages.any(page => page.cells[position] is some(cell) and anchors.has(cell.button))
+    }
+  }
+}
+
+test "if the anchors all meet on a page, no other arrangement moves them less" (
+  seed: u64,
+  kind: Kind,
+) {
+  (was, now) = random_refit(seed, kind) else return
+  anchors = anchors_on(was, now)
+  page =
+    now.pages.first_where(each => anchors.all(anchor => buttons_of(each).has(anchor))) else return
+  var seats = List<Seat>()
+  for position, slot in page.cells {
+    habit = if slot is some(cell) and anchors.has(cell.button) {
+      some(anchor_habit(was, cell.button))
+    } else {
+      none
+    }
+
+    seats.push(Seat { position, habit })
+  }
+
+  expect model.is_nearest(seats, page.grid)
 }

@@ -18,8 +18,15 @@ pub fn home_item(pages: [List<Item>]) -> Item {
 
   // She knows best the one that's on the most pages, and then the one that she uses most.
   best = copies.min_by(each => (-each.size, -each.sum(item => item.uses), each[0].button.label()))
-  if best is some(own) { return Item { ..placing.combined(own), uses: 0 } }
-  Item { button: added_button, uses: 0, place: placing.bottom_left }
+
+  // Even if it was passed over, she may have the very button that would be added, and know its
+  // place.
+  own = best else items.filter(item => item.button == added_button)
+  if own.is_empty() {
+    return Item { button: added_button, uses: 0, place: placing.bottom_left }
+  }
+
+  Item { ..placing.combined(own), uses: 0 }
 }
 
 fn leads_home(item: Item) -> Bool { item.button.action == :open(home_page) }

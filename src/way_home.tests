@@ -10,3 +10,9 @@ test "her own home button is used, if it always means home" {
   expect home_words(["b>1", "back>0:9 c>2", "back>1"]) == "Home page"
   expect home_words(["b>1", "tea"]) == "Home page"
 }
+
+test "if she already has the button that would be added, it keeps its place" {
+  hers = Item { button: added_button, uses: 0, place: placing.Point { x: 900, y: 100 } }
+  lookalike = Item { ..hers, button: Button { ..added_button, action: :say } }
+  expect home_item([[lookalike], [hers]]) == hers
+}
