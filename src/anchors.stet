@@ -3,6 +3,8 @@
 //
 // Anchors that share a page need different positions, while others may have the same one. That's
 // graph coloring, so the search may have to undo its choices, and in the end may have to give up.
+part proofs/anchors
+
 import ./board { Button, Grid }
 import ./placing { Item, center, nearest_positions, squared_distance }
 
@@ -13,12 +15,32 @@ pub type NoPositions = impossible | gave_up
 
 data Anchor { item: Item, pages: List<Size> }
 
-// The position that an anchor has for now, and how many nearer ones it has tried.
-data Choice { position: Size, rank: Size }
+// Each anchor has a position on the grid, and no page has two of them in one position.
+pub spec fn separates(positions: Map<Button, Size>, pages: [List<Item>], grid: Grid) -> Bool {
+  every items in pages {
+    every one in items {
+      positions.get(one.button) is some(position)
+        and position < grid.size()
+        and every other in items {
+          other.button == one.button or positions.get(other.button) != position
+        }
+    }
+  }
+}
 
 // `pages` has the anchors on each page.
 pub fn choose_positions(pages: [List<Item>], grid: Grid) -> Map<Button, Size> fails NoPositions {
+  claim if fails :impossible {
+    every positions: Map<Button, Size> { not separates(positions, pages, grid) }
+  }
+
   anchors = hardest_first(pages)
+  prove every positions: Map<Button, Size> {
+    if separates(positions, pages, grid) { can_complete(anchors, grid, []) }
+  } by {
+    positions_make_a_plan(positions, pages, anchors, grid)
+  }
+
   var positions = traded(anchors, grid, search(anchors, grid, max_retries))
   settle(anchors, grid, edit positions)
   positions
@@ -26,11 +48,9 @@ pub fn choose_positions(pages: [List<Item>], grid: Grid) -> Map<Button, Size> fa
 
 // The search serves the first anchors best. Anchors that share a position can move together without
 // a clash, so those groups now trade positions for the good of all.
-fn traded(anchors: [Anchor], grid: Grid, choices: [Choice]) -> Map<Button, Size> {
+fn traded(anchors: [Anchor], grid: Grid, found: [Size]) -> Map<Button, Size> {
   var sharing = Map<Size, List<Item>>()
-  for i, choice in choices {
-    sharing.get_or_insert(choice.position, []).push(anchors[i].item)
-  }
+  for i, position in found { sharing.get_or_insert(position, []).push(anchors[i].item) }
 
   groups = sharing.values()
   nearest = nearest_positions(groups.map(group => placing.combined(group)), grid, grid.positions())
@@ -57,7 +77,7 @@ fn settle(anchors: [Anchor], grid: Grid, edit positions: Map<Button, Size>) {
       edit position = positions[anchor.item.button]
       nearest = open_positions(anchor, grid, taken).first() else continue
       if anchor.distance_to(grid, nearest) >= anchor.distance_to(grid, position) { continue }
-      for page in anchor.pages { _ = taken[position].swap_remove(page) }
+      release(edit taken[position], anchor)
       taken[nearest].extend(anchor.pages)
       position = nearest
       is_settled = false
@@ -72,44 +92,108 @@ fn Anchor.distance_to(self, grid: Grid, position: Size) -> Int {
 // An anchor on many pages has the fewest positions to choose from. One that's on a single page
 // always finds room there, so it can go last.
 fn hardest_first(pages: [List<Item>]) -> List<Anchor> {
-  var pages_of = Map<Button, List<Size>>()
-  for index, items in pages {
-    for item in items { pages_of.get_or_insert(item.button, []).push(index) }
-  }
+  claim result.all_distinct(anchor => anchor.item.button)
+  claim every anchor in result { is_on_its_pages(anchor, pages) }
 
-  placing.merged(pages.flat_map(items => items))
-    .map(item => Anchor { item, pages: pages_of[item.button] })
-    .sorted_by(anchor => (-anchor.pages.size, -anchor.item.uses))
+  pages_of = pages_by_button(pages)
+  merged = placing.merged(pages.flat_map(items => items))
+  anchors = merged.map(item => Anchor { item, pages: pages_of[item.button] })
+  prove anchors.all_distinct(anchor => anchor.item.button)
+  prove every anchor in anchors { pages_of.get(anchor.item.button) == anchor.pages }
+  prove every anchor in anchors { is_on_its_pages(anchor, pages) }
+  anchors.sorted_by(anchor => (-anchor.pages.size, -anchor.item.uses))
 }
 
-fn search(anchors: [Anchor], grid: Grid, retry_limit: Size) -> List<Choice> {
-  // For each position, these are the pages on which an anchor has it.
-  var taken = List.filled(grid.size(), Set<Size>())
-  var choices = List<Choice>(), rank = 0, retries = 0
-  while anchors.get(choices.size) is some(anchor) {
-    if open_positions(anchor, grid, taken).get(rank) is some(position) {
-      taken[position].extend(anchor.pages)
-      choices.push(Choice { position, rank })
-      rank = 0
-      continue
-    }
-
-    last = choices.pop() else fail NoPositions.impossible
-    if retries == retry_limit { fail NoPositions.gave_up }
-    retries += 1
-    for page in anchors[choices.size].pages { _ = taken[last.position].swap_remove(page) }
-    rank = last.rank + 1
+fn pages_by_button(pages: [List<Item>]) -> Map<Button, List<Size>> {
+  claim every button: Button {
+    if result.get(button) is some(found) { are_pages_of(button, found, pages) }
   }
 
-  choices
+  var pages_of = Map<Button, List<Size>>()
+  for index, items in pages {
+    invariant every button: Button {
+      if pages_of.get(button) is some(found) { are_pages_of(button, found, pages) }
+    }
+
+    for item in items {
+      invariant every button: Button {
+        if pages_of.get(button) is some(found) { are_pages_of(button, found, pages) }
+      }
+
+      pages_of.get_or_insert(item.button, []).push(index)
+    }
+  }
+
+  pages_of
+}
+
+// Returns a position for each anchor.
+fn search(anchors: [Anchor], grid: Grid, retry_limit: Size) -> List<Size> {
+  claim if fails :impossible { not can_complete(anchors, grid, []) }
+
+  // For each position, these are the pages on which an anchor has it.
+  var taken = List.filled(grid.size(), Set<Size>())
+
+  // The position that each anchor has for now, and the farther ones that it has yet to try.
+  var chosen = List<Size>(), untried = List<List<Size>>(), retries = 0
+  while chosen.size < anchors.size {
+    invariant chosen.size <= anchors.size and untried.size == chosen.size
+    invariant records(taken, anchors, grid, chosen)
+    invariant loses_nothing(anchors, grid, chosen, untried)
+
+    var options = open_positions(anchors[chosen.size], grid, taken)
+    proof options_are_enough(anchors, grid, chosen, taken, options)
+    while options.is_empty() {
+      invariant chosen.size < anchors.size and untried.size == chosen.size
+      invariant records(taken, anchors, grid, chosen)
+      invariant loses_nothing(anchors, grid, chosen, untried)
+      invariant are_enough(anchors, grid, chosen, options)
+      invariant every option in options { is_open(anchors, grid, chosen, option) }
+
+      dead_end = chosen.pop() else fail NoPositions.impossible
+      if retries == retry_limit { fail NoPositions.gave_up }
+      retries += 1
+      release(edit taken[dead_end], anchors[chosen.size])
+      options = untried.pop() else panic("each choice has its untried positions")
+    }
+
+    position = options.remove(0)
+    taken[position].extend(anchors[chosen.size].pages)
+    chosen.push(position)
+    untried.push(options)
+  }
+
+  chosen
+}
+
+// Frees a position on the anchor's pages.
+fn release(edit pages: Set<Size>, anchor: Anchor) {
+  claim every page: Size {
+    pages.has(page) == ((old pages).has(page) and not anchor.pages.has(page))
+  }
+
+  for page in anchor.pages { _ = pages.swap_remove(page) }
 }
 
 // Returns the positions to try for the anchor, nearest first. If one that's free on every page
 // leads to a dead end then so do all the others, so only the nearest of those is listed.
 fn open_positions(anchor: Anchor, grid: Grid, taken: [Set<Size>]) -> List<Size> {
-  open = grid.positions()
-    .filter(position => not anchor.pages.any(page => taken[position].has(page)))
-    .sorted_by(position => anchor.distance_to(grid, position))
+  require taken.size == grid.size()
+  claim lists_open(result, anchor, taken)
+
+  free =
+    grid.positions().filter(position => not anchor.pages.any(page => taken[position].has(page)))
+  prove every position in free { is_free(anchor, taken, position) }
+  prove every position: Size {
+    if is_free(anchor, taken, position) { free.has(position) }
+  }
+
+  open = free.sorted_by(position => anchor.distance_to(grid, position))
+  prove every position in open { is_free(anchor, taken, position) }
+  prove every position: Size {
+    if is_free(anchor, taken, position) { open.has(position) }
+  }
+
   nearest_unused = open.first_where(position => taken[position].is_empty())
   open.filter(position => not taken[position].is_empty() or position == nearest_unused)
 }

@@ -43,11 +43,18 @@ pub fn ranked_items(page: Page) -> List<Item> {
 
 // Makes one item of each button's copies.
 pub fn merged(items: [Item]) -> List<Item> {
+  claim result.all_distinct(item => item.button)
+  claim every item in result {
+    any original in items { original.button == item.button }
+  }
+
   items.group_by(item => item.button).map((_, copies) => combined(copies))
 }
 
 // Returns the most used of the items, with the uses of them all.
 pub fn combined(items: [Item]) -> Item {
+  claim any item in items { item.button == result.button }
+
   favorite = items.min_by(item => -item.uses) else panic("there's an item to combine")
   Item { ..favorite, uses: items.sum(item => item.uses) }
 }
