@@ -59,7 +59,18 @@ tested, and if it didn't, the program would panic and write nothing.
 - The bytes that are saved read back as exactly that board.
 - A file is read as a board only if its signature and its checksum are right.
 - The only way that the program writes a file is by a call that refuses a name that's in use.
+- If a refit is refused, the reason is true: the page does need that many cells, the pins and the
+  home button can't each have one position, or the copies do have too many uses. That's for the home
+  button that was chosen, and choosing it is only tested. The search may also give up, and nothing
+  is proved about when it does, so that can happen to a board that would fit.
 
-**Only tested:** that the most used buttons stay on their page and near their old places, that a refit is refused only for the reasons in NOTES.md, that damage
-changes the checksum, that the file matches FORMAT.md, that a crash or a power cut leaves a whole new file or
-none, and what `pack` and `show` make.
+**Tested against a plain model of NOTES.md,** on random boards:
+- A refit succeeds unless it has one of those reasons, and doesn't give up on these small boards.
+- Which button leads home, and which buttons are on each page, so that the most used ones stay.
+- Nearness. No other arrangement of a page's ordinary buttons moves them less. A pin or the home
+  button is kept from a nearer cell only by another of those on its pages. If they all meet on one
+  page they have the best arrangement, and otherwise there may be a better one.
+
+**Tested in other ways, and not proved:** that damage changes the checksum, that the file matches
+FORMAT.md, that a crash or a power cut leaves a whole new file or none, the command line, the
+wording of messages, and what `pack` and `show` make.

@@ -7,7 +7,8 @@ import ./board_file
 import ./description
 import ./drawing
 import ./promises
-import ./refit { NewGrid, Refusal }
+import ./refit { NewGrid }
+import ./refusals { Refusal }
 import ./report
 
 // No file is ever replaced, since it may be the only copy of a board that she speaks with.

@@ -1,6 +1,8 @@
 // Finds cells on the new grid that are near where buttons used to be.
 import graph
 import ./board { Button, Grid, Page }
+import ./presses { has_button }
+import ./usage { uses_in, uses_on }
 
 // Grids of any size fill the same screen, so places are compared on one that's this wide and high.
 const screen_size = 960
@@ -30,10 +32,28 @@ pub fn center(grid: Grid, position: Size) -> Point {
 
 pub fn squared_distance(a: Point, b: Point) -> Int { (a.x - b.x).pow(2) + (a.y - b.y).pow(2) }
 
+// Each item is a different button of the page, with the uses of all its copies there.
+pub spec fn are_items_of(items: [Item], page: Page) -> Bool {
+  items.all_distinct(item => item.button) and every item in items {
+    has_button(page, item.button) and item.uses == uses_on(page, item.button)
+  }
+}
+
+spec fn uses_among(items: [Item], button: Button) -> Int {
+  items.filter(item => item.button == button).sum(item => item.uses)
+}
+
 // Returns the page's buttons, with the most used first and ties in reading order.
 pub fn ranked_items(page: Page) -> List<Item> {
+  claim are_items_of(result, page)
+
   var items = List<Item>()
   for position, slot in page.cells {
+    invariant every item in items { has_button(page, item.button) }
+    invariant every button: Button {
+      uses_among(items, button) == page.cells[..position].sum(each => uses_in(each, button))
+    }
+
     cell = slot else continue
     items.push(Item { button: cell.button, uses: cell.uses, place: center(page.grid, position) })
   }
@@ -44,6 +64,7 @@ pub fn ranked_items(page: Page) -> List<Item> {
 // Makes one item of each button's copies.
 pub fn merged(items: [Item]) -> List<Item> {
   claim result.all_distinct(item => item.button)
+  claim every item in result { item.uses == uses_among(items, item.button) }
   claim every item in result {
     any original in items { original.button == item.button }
   }
@@ -54,6 +75,7 @@ pub fn merged(items: [Item]) -> List<Item> {
 // Returns the most used of the items, with the uses of them all.
 pub fn combined(items: [Item]) -> Item {
   claim any item in items { item.button == result.button }
+  claim result.uses == items.sum(item => item.uses)
 
   favorite = items.min_by(item => -item.uses) else panic("there's an item to combine")
   Item { ..favorite, uses: items.sum(item => item.uses) }

@@ -1,19 +1,18 @@
 // Fits every page of a board to a new grid. Each old page keeps its index, so links need no change,
 // and the added pages come after them.
+part proofs/refit
+
 import ./anchors
 import ./board { Board, Button, Cell, Grid, Page, home_page }
 import ./placing { Item }
+import ./presses { has_button }
 import ./promises
+import ./refusals { Refusal, has_loose_button, holds_position, is_justified, must_be_on }
+import ./usage { uses_on }
 import ./way_home
 
 // An added page needs room for the home button, a link to the next page and one of her buttons.
 pub type NewGrid = Grid where it.size() >= 3, "must have at least 3 cells"
-
-pub type Refusal =
-  | crowded(page: Text, needed: Size)
-  | pins_clash
-  | search_gave_up
-  | too_many_uses(words: Text)
 
 const next_page_symbol = "⏩"
 
@@ -27,6 +26,9 @@ data Contents {
 
 pub fn fit_board(board: Board, grid: NewGrid) -> Board fails Refusal {
   claim if succeeds { promises.keeps_promises(board, result, grid) }
+  claim if fails refusal {
+    last way_home.home_item returned home and is_justified(refusal, board, home.button, grid)
+  }
 
   fitted = lay_out(board, grid)
   if promises.first_broken(board, fitted, grid) is some(promise) {
@@ -37,15 +39,31 @@ pub fn fit_board(board: Board, grid: NewGrid) -> Board fails Refusal {
 }
 
 fn lay_out(board: Board, grid: NewGrid) -> Board {
+  claim if fails refusal {
+    last way_home.home_item returned home and is_justified(refusal, board, home.button, grid)
+  }
+
   items = board.pages.map(page => placing.ranked_items(page))
   home = way_home.home_item(items)
   pins = Set.of(board.pins)
   var contents = List<Contents>()
-  for index, page in board.pages {
-    contents.push(sort_out(page.name, items[index], pins, home, index == home_page, grid))
+  for index in 0..board.pages.size {
+    invariant contents.size == index
+    invariant every done, each in contents { are_contents_of(each, board, home.button, done) }
+
+    prove placing.are_items_of(items[index], board.pages[index])
+    contents.push(sort_out(board, index, items[index], pins, home, grid))
   }
 
   anchors_by_page = contents.flat_map(each => [each.fixed, each.repeated])
+  prove every trial: Map<Button, Size> {
+    if refusals.suits(trial, board, home.button, grid) {
+      anchors.separates(trial, anchors_by_page, grid)
+    }
+  } by {
+    suiting_separates(trial, board, home.button, grid, contents, anchors_by_page)
+  }
+
   positions = anchors.choose_positions(anchors_by_page, grid) catch e {
     fail if e == :gave_up { Refusal.search_gave_up } else { Refusal.pins_clash }
   }
@@ -61,26 +79,38 @@ fn lay_out(board: Board, grid: NewGrid) -> Board {
   Board { pins: board.pins, pages: kept + added }
 }
 
+// `items` has the buttons of the page with this index.
 fn sort_out(
-  name: Str,
+  board: Board,
+  index: Size,
   items: [Item],
   pins: Set<Button>,
   home: Item,
-  is_home_page: Bool,
   grid: Grid,
 ) -> Contents {
-  var fixed = List<Item>(), movable = List<Item>()
-  for item in items {
-    is_anchor = pins.has(item.button) or item.button == home.button
-    if is_anchor { fixed.push(item) } else { movable.push(item) }
+  proved require index < board.pages.size and placing.are_items_of(items, board.pages[index])
+  proved require every button: Button { pins.has(button) == board.pins.has(button) }
+  proved require home.uses == 0
+  claim if succeeds { are_contents_of(result, board, home.button, index) }
+  claim if fails refusal { is_justified(refusal, board, home.button, grid) }
+
+  name = board.pages[index].name
+  var fixed = items.filter(item => pins.has(item.button) or item.button == home.button)
+  movable = items.filter(item => not pins.has(item.button) and item.button != home.button)
+  if index != home_page and not fixed.any(item => item.button == home.button) { fixed.push(home) }
+  prove fixed.all_distinct(item => item.button)
+  prove every item in fixed { must_be_on(board, home.button, index, item.button) }
+  prove if movable.size > 0 {
+    has_button(board.pages[index], movable[0].button)
+      and has_loose_button(board, home.button, index)
   }
 
-  if not is_home_page and not fixed.any(item => item.button == home.button) { fixed.push(home) }
   if fixed.size + movable.size <= grid.size() {
     return Contents { name, fixed, repeated: [], movable }
   }
 
   needed = if movable.is_empty() { fixed.size } else { fixed.size + 1 }
+  proof cells_are_needed(board, home.button, index, fixed, needed)
   if needed > grid.size() { fail Refusal.crowded(name, needed) }
   Contents { name, fixed, repeated: repeated_anchors(fixed, home, grid), movable }
 }
@@ -101,8 +131,17 @@ fn fit_page(
   first_added: Size,
   edit names: PageNames,
 ) -> List<Page> {
+  claim if fails refusal {
+    is_overused(refusal, contents.fixed)
+      or is_overused(refusal, contents.repeated)
+      or is_overused(refusal, contents.movable)
+  }
+
   var pages = List<Page>(), name = copy contents.name, waiting = contents.movable[..]
   loop {
+    invariant waiting.size <= contents.movable.size
+      and waiting == contents.movable[contents.movable.size - waiting.size..]
+
     var cells = List<Cell?>.filled(grid.size(), none)
     anchored = if pages.is_empty() { contents.fixed[..] } else { contents.repeated[..] }
     for item in anchored { cells[positions[item.button]] = to_cell(item) }
@@ -130,6 +169,8 @@ fn fit_page(
 }
 
 fn fill(edit cells: [Cell?], grid: Grid, free: [Size], items: [Item]) {
+  claim if fails refusal { is_overused(refusal, items) }
+
   for i, position in placing.nearest_positions(items, grid, free) {
     cells[position] = to_cell(items[i])
   }

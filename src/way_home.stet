@@ -9,6 +9,8 @@ const added_button = Button { words: "Home page", symbol: "🏠", action: :open(
 // such as "Back", which does something else on another page, would mislead her, so it's passed
 // over.
 pub fn home_item(pages: [List<Item>]) -> Item {
+  claim result.uses == 0
+
   items = pages.flat_map(items => items)
   other_labels = Set.of(items.filter(item => not leads_home(item)).map(item => item.button.label()))
   copies = items

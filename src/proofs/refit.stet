@@ -1,0 +1,53 @@
+// Why each refusal is justified.
+part of refit
+
+spec fn are_contents_of(contents: Contents, board: Board, home: Button, index: Int) -> Bool {
+  0 <= index < board.pages.size
+    and hold_positions(contents.fixed, board, home, index)
+    and hold_positions(contents.repeated, board, home, index)
+    and have_true_uses(contents.fixed, board.pages[index])
+    and have_true_uses(contents.repeated, board.pages[index])
+    and have_true_uses(contents.movable, board.pages[index])
+}
+
+spec fn hold_positions(items: [Item], board: Board, home: Button, index: Int) -> Bool {
+  every item in items { holds_position(board, home, index, item.button) }
+}
+
+spec fn have_true_uses(items: [Item], page: Page) -> Bool {
+  every item in items { item.uses == 0 or item.uses == uses_on(page, item.button) }
+}
+
+spec fn is_overused(refusal: Refusal, items: [Item]) -> Bool {
+  refusal is :too_many_uses(words)
+    and any item in items { item.button.words == words and item.uses > u32.max_value() }
+}
+
+proof fn cells_are_needed(board: Board, home: Button, index: Int, fixed: [Item], needed: Int) {
+  require fixed.size <= 1 << 48
+  require fixed.all_distinct(item => item.button)
+  require every item in fixed { must_be_on(board, home, index, item.button) }
+  require needed <= fixed.size + Int(has_loose_button(board, home, index))
+  claim refusals.needs_cells(board, home, index, needed)
+
+  staying = fixed.map(item => item.button)
+  prove staying.all_distinct(button => button)
+  prove every button in staying { must_be_on(board, home, index, button) }
+}
+
+proof fn suiting_separates(
+  positions: Map<Button, Size>,
+  board: Board,
+  home: Button,
+  grid: Grid,
+  contents: [Contents],
+  pages: [List<Item>],
+) {
+  require refusals.suits(positions, board, home, grid)
+  require every index, each in contents { are_contents_of(each, board, home, index) }
+  require every items in pages {
+    any each in contents { items == each.fixed or items == each.repeated }
+  }
+
+  claim anchors.separates(positions, pages, grid)
+}
