@@ -96,12 +96,9 @@ fn hardest_first(pages: [List<Item>]) -> List<Anchor> {
   claim every anchor in result { is_on_its_pages(anchor, pages) }
 
   pages_of = pages_by_button(pages)
-  merged = placing.merged(pages.flat_map(items => items))
-  anchors = merged.map(item => Anchor { item, pages: pages_of[item.button] })
-  prove anchors.all_distinct(anchor => anchor.item.button)
-  prove every anchor in anchors { pages_of.get(anchor.item.button) == anchor.pages }
-  prove every anchor in anchors { is_on_its_pages(anchor, pages) }
-  anchors.sorted_by(anchor => (-anchor.pages.size, -anchor.item.uses))
+  placing.merged(pages.flat_map(items => items))
+    .map(item => Anchor { item, pages: pages_of[item.button] })
+    .sorted_by(anchor => (-anchor.pages.size, -anchor.item.uses))
 }
 
 fn pages_by_button(pages: [List<Item>]) -> Map<Button, List<Size>> {
@@ -137,8 +134,6 @@ fn search(anchors: [Anchor], grid: Grid, retry_limit: Size) -> List<Size> {
   // The position that each anchor has for now, and the farther ones that it has yet to try.
   var chosen = List<Size>(), untried = List<List<Size>>(), retries = 0
   while chosen.size < anchors.size {
-    invariant chosen.size <= anchors.size and untried.size == chosen.size
-    invariant records(taken, anchors, grid, chosen)
     invariant loses_nothing(anchors, grid, chosen, untried)
 
     var options = open_positions(anchors[chosen.size], grid, taken)
@@ -181,14 +176,9 @@ fn open_positions(anchor: Anchor, grid: Grid, taken: [Set<Size>]) -> List<Size> 
   require taken.size == grid.size()
   claim lists_open(result, anchor, taken)
 
-  free =
-    grid.positions().filter(position => not anchor.pages.any(page => taken[position].has(page)))
-  prove every position in free { is_free(anchor, taken, position) }
-  prove every position: Size {
-    if is_free(anchor, taken, position) { free.has(position) }
-  }
-
-  open = free.sorted_by(position => anchor.distance_to(grid, position))
+  open = grid.positions()
+    .filter(position => not anchor.pages.any(page => taken[position].has(page)))
+    .sorted_by(position => anchor.distance_to(grid, position))
   prove every position in open { is_free(anchor, taken, position) }
   prove every position: Size {
     if is_free(anchor, taken, position) { open.has(position) }

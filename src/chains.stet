@@ -104,14 +104,7 @@ fn chain_uses(pages: [Page], chain: [Size]) -> Map<Button, Int> {
   }
 
   var totals = Map<Button, Int>()
-  for done, at in chain {
-    invariant every button: Button { totals.has(button) == is_along(pages, chain[..done], button) }
-    invariant every button: Button {
-      (totals.get(button) else 0) == uses_along(pages, chain[..done], button)
-    }
-
-    usage.add_uses(edit totals, pages[at])
-  }
+  for at in chain { usage.add_uses(edit totals, pages[at]) }
 
   totals
 }

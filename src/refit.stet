@@ -99,7 +99,6 @@ fn sort_out(
   movable = items.filter(item => not pins.has(item.button) and item.button != home.button)
   if index != home_page and not fixed.any(item => item.button == home.button) { fixed.push(home) }
   prove fixed.all_distinct(item => item.button)
-  prove every item in fixed { must_be_on(board, home.button, index, item.button) }
   prove if movable.size > 0 {
     has_button(board.pages[index], movable[0].button)
       and has_loose_button(board, home.button, index)

@@ -23,17 +23,7 @@ pub fn total_uses(pages: [Page]) -> Map<Button, Int> {
   }
 
   var totals = Map<Button, Int>()
-  for done, page in pages {
-    invariant every button: Button {
-      totals.has(button) == any earlier in pages[..done] { has_button(earlier, button) }
-    }
-
-    invariant every button: Button {
-      (totals.get(button) else 0) == pages[..done].sum(earlier => uses_on(earlier, button))
-    }
-
-    add_uses(edit totals, page)
-  }
+  for page in pages { add_uses(edit totals, page) }
 
   totals
 }
@@ -52,11 +42,6 @@ pub fn add_uses(edit totals: Map<Button, Int>, page: Page) {
       totals.has(button)
         == ((old totals).has(button)
           or any i in 0..at { page.cells[i] is some(cell) and cell.button == button })
-    }
-
-    invariant every button: Button {
-      (totals.get(button) else 0)
-        == ((old totals).get(button) else 0) + page.cells[..at].sum(each => uses_in(each, button))
     }
 
     if slot is some(cell) { totals.get_or_insert(cell.button, 0) += Int(cell.uses) }

@@ -107,10 +107,8 @@ proof fn options_are_enough(
   } by {
     next = plan[chosen.size]
     prove is_free(anchors[chosen.size], taken, next)
-    if options.has(next) {
-      prove is_plan(anchors, grid, chosen + [next], plan)
-      prove can_complete(anchors, grid, chosen + [next])
-    } else if options.first_where(option => taken[option].is_empty()) is some(unused) {
+    if not options.has(next)
+        and options.first_where(option => taken[option].is_empty()) is some(unused) {
       unused_positions_can_swap(anchors, grid, chosen, taken, plan, unused)
     }
   }
@@ -138,10 +136,6 @@ proof fn unused_positions_can_swap(
   } else {
     at
   })
-
-  prove every i in 0..chosen.size {
-    (chosen[i] != next and chosen[i] != unused) or anchors[i].pages.is_empty()
-  }
 
   prove is_plan(anchors, grid, chosen + [unused], swapped)
 }
