@@ -55,7 +55,7 @@ fn lay_out(board: Board, grid: NewGrid) -> Board {
     contents.push(sort_out(board, index, items[index], pins, home, grid))
   }
 
-  anchors_by_page = contents.flat_map(each => [each.fixed, each.repeated])
+  anchors_by_page = contents.flat_map(each => anchors_that_meet(each))
   prove every trial: Map<Button, Size> {
     if refusals.suits(trial, board, home.button, grid) {
       anchors.separates(trial, anchors_by_page, grid)
@@ -112,6 +112,15 @@ fn sort_out(
   proof cells_are_needed(board, home.button, index, fixed, needed)
   if needed > grid.size() { fail Refusal.crowded(name, needed) }
   Contents { name, fixed, repeated: repeated_anchors(fixed, home, grid), movable }
+}
+
+// If the pins are repeated, they meet the home button, and the whole chain counts as one page.
+// Otherwise the home button is the only anchor on the added pages.
+fn anchors_that_meet(contents: Contents) -> List<List<Item>> {
+  claim every items in result { are_anchors_of(items, contents) }
+
+  if contents.repeated.size > 1 { return [placing.merged(contents.fixed + contents.repeated)] }
+  [contents.fixed, contents.repeated]
 }
 
 // Her pins follow her onto the added pages, unless they'd crowd out the buttons that moved there.

@@ -70,6 +70,14 @@ test "pins that can't fit are refused" {
   ) fails :pins_clash
 }
 
+test "pins that are on one old page each don't make the search give up" {
+  // Each of these pages overflows, so its pin is repeated on an added page.
+  singles = List.filled_by(20, i => "p{i}:9 w x y z")
+  sketches = ["hi", "a b c", "a b d", "c d"] + singles.map(sketch => sketch[..])
+  pins = "a b c d {List.filled_by(20, i => "p{i}").join(" ")}"
+  expect fitted(sketches, two_by_two, pins) fails :pins_clash
+}
+
 test "copies on one page become one button, if the file can hold their count" {
   expect fitted(["a:1 a:2"], Grid { rows: 1, columns: 3 }) == ["A: . . a:3"]
   expect fitted(["a:4294967295 a:1"], two_by_two) fails :too_many_uses("a")

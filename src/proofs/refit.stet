@@ -14,6 +14,13 @@ spec fn hold_positions(items: [Item], board: Board, home: Button, index: Int) ->
   every item in items { holds_position(board, home, index, item.button) }
 }
 
+spec fn are_anchors_of(items: [Item], contents: Contents) -> Bool {
+  every item in items {
+    (any own in contents.fixed { own.button == item.button })
+      or any own in contents.repeated { own.button == item.button }
+  }
+}
+
 spec fn have_true_uses(items: [Item], page: Page) -> Bool {
   every item in items { item.uses == 0 or item.uses == uses_on(page, item.button) }
 }
@@ -46,7 +53,7 @@ proof fn suiting_separates(
   require refusals.suits(positions, board, home, grid)
   require every index, each in contents { are_contents_of(each, board, home, index) }
   require every items in pages {
-    any each in contents { items == each.fixed or items == each.repeated }
+    any each in contents { are_anchors_of(items, each) }
   }
 
   claim anchors.separates(positions, pages, grid)
