@@ -70,13 +70,16 @@ fn settle(anchors: [Anchor], grid: Grid, edit positions: Map<Button, Size>) {
   for anchor in anchors { taken[positions[anchor.item.button]].extend(anchor.pages) }
 
   by_use = anchors.sorted_by(anchor => -anchor.item.uses)
+  cells = grid.positions()
   var is_settled = false
   while not is_settled {
     is_settled = true
     for anchor in by_use {
       edit position = positions[anchor.item.button]
-      nearest = open_positions(anchor, grid, taken).first() else continue
-      if anchor.distance_to(grid, nearest) >= anchor.distance_to(grid, position) { continue }
+      distance = anchor.distance_to(grid, position)
+      nearer =
+        cells.filter(cell => anchor.distance_to(grid, cell) < distance and anchor.fits(taken[cell]))
+      nearest = nearer.min_by(cell => anchor.distance_to(grid, cell)) else continue
       release(edit taken[position], anchor)
       taken[nearest].extend(anchor.pages)
       position = nearest
@@ -84,6 +87,9 @@ fn settle(anchors: [Anchor], grid: Grid, edit positions: Map<Button, Size>) {
     }
   }
 }
+
+// `taken` has the pages on which a position is in use.
+fn Anchor.fits(self, taken: Set<Size>) -> Bool { not @pages.any(page => taken.has(page)) }
 
 fn Anchor.distance_to(self, grid: Grid, position: Size) -> Int {
   squared_distance(@item.place, center(grid, position))
@@ -177,7 +183,7 @@ fn open_positions(anchor: Anchor, grid: Grid, taken: [Set<Size>]) -> List<Size> 
   claim lists_open(result, anchor, taken)
 
   open = grid.positions()
-    .filter(position => not anchor.pages.any(page => taken[position].has(page)))
+    .filter(position => anchor.fits(taken[position]))
     .sorted_by(position => anchor.distance_to(grid, position))
   prove every position in open { is_free(anchor, taken, position) }
   prove every position: Size {
