@@ -5,7 +5,7 @@ import random
 import subprocess
 import time
 import zlib
-from collections import deque
+from collections import Counter, deque
 
 # A button is (words, symbol, page or None), a cell is (button, uses) or None, and a page is
 # (name, rows, columns, cells).
@@ -80,6 +80,14 @@ def presses(pages):
     return fewest
 
 
+def uses(pages):
+    totals = Counter()
+    for page in pages:
+        for button, count in filter(None, page[3]):
+            totals[button] += count
+    return +totals
+
+
 def make_board(page_count, rows, columns):
     """Each page is full, has the same three pins, and links to four more pages."""
     rng = random.Random(1)
@@ -110,9 +118,20 @@ def check(page_count, old_grid, new_grid):
     shown = {f"{row[0]} {row[1]}": (int(row[3]), int(row[4])) for row in rows}
     assert shown == {phrase: (before[phrase], after[phrase]) for phrase in before}
 
+    assert uses(now) == uses(was)
+    said = {f"{symbol} {words}": count for (words, symbol, page), count in uses(was).items() if page is None}
+    assert [int(row[2]) for row in rows] == [said[f"{row[0]} {row[1]}"] for row in rows]
+    assert [int(row[2]) for row in rows] == sorted(said.values(), reverse=True)
+    averages = tuple(sum(said[p] * fewest[p] for p in said) / sum(said.values()) for fewest in (before, after))
+    assert report.split("\n\n")[1].splitlines() == [
+        f"Pages: {len(was)} before, {len(now)} after.",
+        "Average presses, weighted by use: %.2f before, %.2f after." % averages,
+    ]
+
     assert new_pins == pins
     assert all(page[1:3] == new_grid for page in now)
     assert all(any(button[2] == 0 for button in buttons(page)) for page in now[1:])
+    assert len({(at, cell[0]) for page in now for at, cell in enumerate(page[3]) if cell and cell[0][2] == 0}) == 1
     for pin in pins:
         assert all(pin in buttons(page) for page in now[:page_count])
         assert len({at for page in now for at, cell in enumerate(page[3]) if cell and cell[0] == pin}) == 1
