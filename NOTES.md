@@ -6,15 +6,19 @@
 - **Is "the same position" the old one?** A grid of another size has no such cell. A pinned button
   gets one new cell near its old place, and has that cell on every page.
 - **How short is "a way home"?** It's taken to be one press of a button that says nothing.
+- **May the search for pins' positions give up?** It's graph coloring, so it stops after 100,000
+  retries and says so. That takes a tangle of many pins on a crowded grid, which might still fit.
 
 ## Rules that must always hold
 1. Everything that I could say before, I can still say, with exactly the same words and symbol.
 2. A button that I pinned stays on its pages, and is in the same place on every one.
-3. From any page, one press takes me home.
+3. From any page, one press takes me home, on the same button in the same place.
 4. The buttons that I use most stay on their page, near where they were.
 5. The presses that I'm shown for a phrase are the fewest that it really takes from home.
 6. My old file is never changed, a damaged file is never refitted, and the new file holds exactly
    the board that was reported.
+7. My counts of use are kept, each link opens the page that it did, and I'm given no new phrase.
+8. If a refit is refused, the reason that I'm given is true.
 
 ## Other rules
 - A press is one link or one phrase, counted from the home page. A phrase is its words and its symbol.
@@ -29,9 +33,9 @@
   a page has, or whose link would look like one of her buttons. The link to the next has "⏩" and
   that name, and takes the last free cell. It isn't labeled "More", which is a word that she may say.
 - A page's pins are repeated on its added pages, unless with the home button they'd fill over half.
-- The home button has one position on every page. It's her own link to home that's on the most pages,
-  unless its label means something else elsewhere, as "Back" may. If she has none, "🏠 Home page" is
-  added near the bottom left. Her other links to home are ordinary buttons.
+- The home button is her own link to home that's on the most pages, and then the most used, unless
+  its label means something else elsewhere, as "Back" may. If she has none, "🏠 Home page" is added
+  near the bottom left. Her other links to home are ordinary buttons.
 - A button that the refit adds or repeats starts with no uses.
 - Copies of one button on a page become one, with all their uses.
 - A page that couldn't be reached is refitted too, and stays out of reach.

@@ -54,8 +54,8 @@ tested, and if it didn't, the program would panic and write nothing.
   phrase's uses, the fewest presses that say it from home before and after, and the difference. It
   has "-" for a count only if the phrase is out of reach. A library pads the columns, and that, the
   order of the lines and the summary below them are only tested.
-- `refit` prints only after it has saved, and all that it prints is the report on the board that it
-  read from the old file and the board that it saved in the new one.
+- `refit` writes to standard output only after it has saved. If it succeeds, that output is exactly
+  the report on the board that it read from the old file and the board that it saved in the new one.
 - The bytes that are saved read back as exactly that board.
 - A file is read as a board only if its signature and its checksum are right.
 - The only way that the program writes a file is by a call that refuses a name that's in use.

@@ -68,6 +68,7 @@ fn refit_file(source: Path, new: Path, grid: NewGrid) {
   }
 
   // She's shown a report only once the new board has been saved.
+  claim never uses Stdout except [print]
   claim before print(_) { save_board returned _ }
 
   // All that she's shown is the comparison of the board in the old file with the one in the new.
