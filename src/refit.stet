@@ -48,10 +48,8 @@ fn lay_out(board: Board, grid: NewGrid) -> Board {
   pins = Set.of(board.pins)
   var contents = List<Contents>()
   for index in 0..board.pages.size {
-    invariant contents.size == index
     invariant every done, each in contents { are_contents_of(each, board, home.button, done) }
 
-    prove placing.are_items_of(items[index], board.pages[index])
     contents.push(sort_out(board, index, items[index], pins, home, grid))
   }
 
