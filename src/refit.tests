@@ -78,6 +78,19 @@ test "pins that are on one old page each don't make the search give up" {
   expect fitted(sketches, two_by_two, pins) fails :pins_clash
 }
 
+test "a pin that meets three others gets a cell, however many pins are on other pages" {
+  // a, b and c want the three cells that the home button leaves, so two must share one for d.
+  var sketches: List<Text> = ["hi", "a d / . .", "d b / . .", "d . / . c"]
+  others = List.filled_by(12, i => "p{i}")
+  for _ in 0..3 {
+    sketches.append(["a . / . .", ". b / . .", ". . / . c"])
+    sketches.append(others.map(pin => "{pin}:1"))
+  }
+
+  pins = "a b c d {others.join(" ")}"
+  expect fitted(sketches.map(sketch => sketch[..]), two_by_two, pins) succeeds
+}
+
 test "copies on one page become one button, if the file can hold their count" {
   expect fitted(["a:1 a:2"], Grid { rows: 1, columns: 3 }) == ["A: . . a:3"]
   expect fitted(["a:4294967295 a:1"], two_by_two) fails :too_many_uses("a")
