@@ -82,6 +82,35 @@ fn tangled_board(edit rng: random.Rng) -> Board {
   Board { pins: pins + others[..rng.below(2)], pages }
 }
 
+// Returns a board with dozens of pins, and a grid that's sure to fit them: taken in turn, each one
+// meets too few of the earlier ones to find every cell taken.
+pub fn many_pins_case(seed: u64) -> (Board, Grid) {
+  var rng = random.new(seed)
+  grid = small_grids[rng.below(small_grids.size)]
+  pins =
+    List.filled_by(10 + rng.below(50), i => Button { words: "pin {i}", symbol: "", action: :say })
+  var pages: List<Page> = [scattered_page(edit rng, [])]
+  for turn, pin in pins {
+    for _ in 0..rng.below(6) { pages.push(scattered_page(edit rng, [pin])) }
+    if turn == 0 { continue }
+
+    // That leaves a cell for the home button, and one for this pin.
+    for _ in 0..grid.size() - 2 {
+      pages.push(scattered_page(edit rng, [pin, pins[rng.below(turn)]]))
+    }
+  }
+
+  (Board { pins, pages }, grid)
+}
+
+fn scattered_page(edit rng: random.Rng, buttons: [Button]) -> Page {
+  grid = Grid { rows: 3, columns: 4 }
+  var cells = List<Cell?>.filled(grid.size(), none)
+  for i, button in buttons { cells[i] = Cell { button, uses: u32(rng.below(10).pow(3)) } }
+  rng.shuffle(edit cells)
+  Page { name: "P", grid, cells }
+}
+
 fn awkward_button(edit rng: random.Rng, page_count: Size) -> Button {
   (symbol, words) =
     [("🏠", "Home page"), ("⏩", "P 3"), ("", "back"), ("", "top"), ("", "")][rng.below(5)]

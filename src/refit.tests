@@ -1,5 +1,5 @@
 import ./model { Habit, Seat, buttons_of, cells_of, habit_of, positions_of, uses_of }
-import ./random_boards { Kind, random_case }
+import ./random_boards { Kind, many_pins_case, random_case }
 import ./samples { sketch_board, sketches_of }
 
 const two_by_two = Grid { rows: 2, columns: 2 }
@@ -143,6 +143,11 @@ test "the tangled boards reach every refusal, and often fit with more pins than 
   expect refusals.count(refusal => refusal is :pins_clash) >= 10
   expect refusals.count(refusal => refusal is :too_many_uses(_)) >= 10
   expect tight_fits >= 10
+}
+
+test "pins that can be placed one at a time are never refused, however many there are" (seed: u64) {
+  (was, grid) = many_pins_case(seed)
+  expect fit_board(was, grid) succeeds
 }
 
 // Returns a random board and a refit of it, unless that's refused.
