@@ -7,7 +7,8 @@
   gets one new cell near its old place, and has that cell on every page.
 - **How short is "a way home"?** It's taken to be one press of a button that says nothing.
 - **May the search for pins' positions give up?** It's graph coloring, so it stops after 100,000
-  retries and says so. That takes a tangle of many pins on a crowded grid, which might still fit.
+  retries and says so. That takes a tangle, in which each pin shares pages with at least as many
+  others of the tangle as the grid has cells, counting the home button. Such a board might still fit.
 
 ## Rules that must always hold
 1. Everything that I could say before, I can still say, with exactly the same words and symbol.

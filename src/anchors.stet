@@ -8,7 +8,7 @@ part proofs/anchors
 import ./board { Button, Grid }
 import ./placing { Item, center, nearest_positions, squared_distance }
 
-// Only a tangle of many pins on a crowded grid takes more than a few.
+// Only a tangle, in which each anchor meets as many others as there are cells, takes any.
 const max_retries = 100_000
 
 pub type NoPositions = impossible | gave_up
@@ -34,7 +34,7 @@ pub fn choose_positions(pages: [List<Item>], grid: Grid) -> Map<Button, Size> fa
     every positions: Map<Button, Size> { not separates(positions, pages, grid) }
   }
 
-  anchors = hardest_first(pages)
+  anchors = easiest_last(gather(pages), grid)
   prove every positions: Map<Button, Size> {
     if separates(positions, pages, grid) { can_complete(anchors, grid, []) }
   } by {
@@ -95,9 +95,8 @@ fn Anchor.distance_to(self, grid: Grid, position: Size) -> Int {
   squared_distance(@item.place, center(grid, position))
 }
 
-// An anchor on many pages has the fewest positions to choose from. One that's on a single page
-// always finds room there, so it can go last.
-fn hardest_first(pages: [List<Item>]) -> List<Anchor> {
+// Returns each anchor once, starting with those on the most pages, and then the most used.
+fn gather(pages: [List<Item>]) -> List<Anchor> {
   claim result.all_distinct(anchor => anchor.item.button)
   claim every anchor in result { is_on_its_pages(anchor, pages) }
 
@@ -128,6 +127,40 @@ fn pages_by_button(pages: [List<Item>]) -> Map<Button, List<Size>> {
   }
 
   pages_of
+}
+
+// An anchor that meets fewer others than there are cells finds a position wherever they go. So it
+// can go last, and the rest then meet one fewer. If that orders them all, the search never has to
+// retry. Otherwise it starts with the tightest tangle, so that its retries are spent there.
+fn easiest_last(anchors: [Anchor], grid: Grid) -> List<Anchor> {
+  claim is_permutation(result, anchors)
+
+  neighbors = neighbors_of(anchors)
+  var counts = neighbors.map(others => Int(others.size))
+  var waiting = List.filled_by(anchors.size, i => i), turns = Map<Button, Size>()
+  loop {
+    easy = waiting.find_last_where(i => counts[i] < grid.size())
+    at = easy else waiting.find_min_by(i => (counts[i], -i)) else break
+    last = waiting.remove(at)
+    turns[anchors[last].item.button] = waiting.size
+    for other in neighbors[last] { counts[other] -= 1 }
+  }
+
+  anchors.sorted_by(anchor => turns[anchor.item.button])
+}
+
+// For each anchor, returns the indexes of the others that it meets on some page.
+fn neighbors_of(anchors: [Anchor]) -> List<List<Size>> {
+  var by_page = Map<Size, List<Size>>()
+  for i, anchor in anchors {
+    for page in anchor.pages { by_page.get_or_insert(page, []).push(i) }
+  }
+
+  List.filled_by(anchors.size, i => {
+    var met = Set<Size>()
+    for page in anchors[i].pages { met.extend(by_page[page]) }
+    met.keys().filter(other => other != i)
+  })
 }
 
 // Returns a position for each anchor.

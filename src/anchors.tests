@@ -34,7 +34,7 @@ test "an anchor doesn't follow another that has to make way" {
 
 test "an anchor settles into a cell that a less used one has just left" {
   var positions = Map.of_pairs([(phrase("a"), Size(1)), (phrase("b"), Size(0))])
-  settle(hardest_first(anchors_in(["a:9 . b:1"])), one_row, edit positions)
+  settle(gather(anchors_in(["a:9 . b:1"])), one_row, edit positions)
   expect positions[phrase("a")] == 0 and positions[phrase("b")] == 2
 }
 
@@ -42,7 +42,7 @@ test "a choice that leads to a dead end is undone" {
   // a and b would both stay on the left, but the chain a-c-d-b needs them on different sides.
   pages = ["a:9 c", "a .", "a .", "b:8 d", "b .", "b .", "c d"]
   expect chosen(pages, Grid { rows: 1, columns: 2 }) == [0, 1, 1, 0]
-  expect search(hardest_first(anchors_in(pages)), Grid { rows: 1, columns: 2 }, 0) fails :gave_up
+  expect search(gather(anchors_in(pages)), Grid { rows: 1, columns: 2 }, 0) fails :gave_up
 }
 
 test "four anchors that all meet can't share three positions" {

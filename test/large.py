@@ -137,18 +137,22 @@ def check(page_count, old_grid, new_grid):
         assert len({at for page in now for at, cell in enumerate(page[3]) if cell and cell[0] == pin}) == 1
 
 
-def check_tangle():
-    """Three pins that can't share two cells are hidden behind 30 that have a choice of them."""
-    groups = [[f"free {n}"] for n in range(30) for _ in range(3)] + [["a", "b"], ["b", "c"], ["a", "c"]]
+def check_tangle(decoys, message):
+    """Three pins that can't share two cells come after pages of others that have a choice of them."""
+    groups = 3 * decoys + [["a", "b"], ["b", "c"], ["a", "c"]]
     pages = [("p", 1, len(group), [((words, "", None), 0) for words in group]) for group in [["hi"]] + groups]
     write("old", sorted({(words, "", None) for group in groups for words in group}), pages)
     command = [os.environ["PROGRAM"], "refit", "old", "new", "--grid", "1x3"]
     run = subprocess.run(command, capture_output=True, encoding="utf-8", timeout=60)
     assert (run.returncode, run.stdout) == (1, "") and not os.path.exists("new")
-    assert run.stderr.startswith("talkboard: gave up looking for a position for each pin on a 1x3 grid.")
+    assert run.stderr.startswith(f"talkboard: {message} on a 1x3 grid.")
 
 
-check_tangle()
+check_tangle([[f"free {n}"] for n in range(30)], "the pins and the home button can't each keep one position")
+
+# In a ring, each pin meets as many others as those three do, so the search can't tell them apart.
+rings = [[f"{ring}-{n}", f"{ring}-{(n + 1) % 4}"] for ring in range(30) for n in range(4)]
+check_tangle(rings, "gave up looking for a position for each pin")
 check(2000, (7, 12), (3, 4))
 check(20, (32, 32), (2, 3))
 check(3, (32, 32), (31, 31))
