@@ -45,6 +45,17 @@ test "the home button may have the cell of a pin that it never meets" {
     == "A 2: b:2 c:1 / Home_page>0 ."
 }
 
+test "a much used pin isn't pushed aside by a little used one that has room elsewhere" {
+  sketches = [". . . . / . . a:900 . / . . . .", "yes:900 no:900 . . / . b:1 . . / top>0:50 . . ."]
+  expect fitted(sketches, two_by_three, pins: "yes no a b")[1]
+    == "B: yes:900 no:900 . / top>0:50 b:1 ."
+}
+
+test "the home button and a pin don't end up in each other's places" {
+  sketches = [". . . . / . a:10 b:1 . / . c:900 . .", ". . . . / . a:10 b:1 . / top>0:50 d:10 . ."]
+  expect fitted(sketches, two_by_three, pins: "a b c d")[1] == "B: . a:10 . / top>0:50 d:10 b:1"
+}
+
 test "an added page doesn't take the name of another" {
   var sample = sketch_board(["a b c d e b>1", "f"])
   sample.pages[1].name = "A 2"
