@@ -109,6 +109,12 @@ pub fn Habit.reach(self, grid: Grid, position: Int) -> Int {
   (to.x - @place.x).pow(2) + (to.y - @place.y).pow(2)
 }
 
+// Returns how much less the button's move counts if it has the cell `to` in place of `from`.
+pub fn Habit.saving(self, grid: Grid, from: Int, to: Int, most_uses: Int) -> Int {
+  weight = 1 + 2000 * @uses / max(most_uses, 1)
+  weight * (@reach(grid, from) - @reach(grid, to))
+}
+
 pub fn positions_of(page: Page, button: Button) -> List<Int> {
   List.filled_by(page.cells.size, at => Int(at)).filter(at => page.cells[at]?.button == button)
 }
@@ -132,8 +138,7 @@ pub fn is_nearest(seats: [Seat], grid: Grid) -> Bool {
   // This is the cheapest run of moves that starts at one seat and ends at another.
   var costs = seats.map(from => seats.map(to => {
     habit = from.habit else return 0
-    weight = 1 + 2000 * habit.uses / max(most_uses, 1)
-    weight * (habit.reach(grid, to.position) - habit.reach(grid, from.position))
+    -habit.saving(grid, from.position, to.position, most_uses)
   }))
 
   for via in 0..seats.size {

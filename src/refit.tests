@@ -350,6 +350,52 @@ test "an anchor is kept from a nearer cell only by another anchor on its pages" 
   }
 }
 
+// Expects that the anchors would move no less in all if one of them took a nearer cell, and those
+// in its way went to any cells that were then free on their pages.
+fn expect_no_better_move(was: Board, now: Board) {
+  grid = now.pages[0].grid
+  anchors = anchors_on(was, now)
+  habits = Map.of(anchors, anchor => (anchor, anchor_habit(was, anchor)))
+  positions = Map.of(anchors, anchor => (anchor, position_on(now.pages, anchor)))
+  most_uses = habits.values().map(habit => habit.uses).max() else return
+  pages = now.pages.map(page => buttons_of(page).filter(button => positions.has(button)))
+  met = Map.of(anchors, anchor => {
+    shared = pages.filter(page => page.has(anchor)).flat_map(page => page)
+    (anchor, Set.of(shared.filter(other => other != anchor)).keys())
+  })
+
+  for anchor, position in positions {
+    for cell in 0..grid.size() {
+      var saving = habits[anchor].saving(grid, position, cell, most_uses)
+      if saving <= 0 { continue }
+      for rival in met[anchor].filter(other => positions[other] == cell) {
+        taken = met[rival].map(other => if other == anchor { cell } else { positions[other] })
+        free = grid.positions().filter(to => not taken.has(to))
+        best = free.map(to => habits[rival].saving(grid, cell, to, most_uses)).max()
+        saving = if best is some(more) { saving + more } else { 0 }
+        if best is none { break }
+      }
+
+      expect saving <= 0
+    }
+  }
+}
+
+test "an anchor is kept from a nearer cell only if those in its way would lose as much" (
+  seed: u64,
+  kind: Kind,
+) {
+  (was, now) = random_refit(seed, kind) else return
+  expect_no_better_move(was, now)
+}
+
+test "among dozens of pins, none is kept from a nearer cell by those that would lose less" (
+  seed: u64,
+) {
+  (was, grid) = many_pins_case(seed)
+  expect_no_better_move(was, fit_board(was, grid))
+}
+
 test "if the anchors all meet on a page, no other arrangement moves them less" (
   seed: u64,
   kind: Kind,
