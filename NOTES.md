@@ -24,9 +24,10 @@
 ## Other rules
 - A press is one link or one phrase, counted from the home page. A phrase is its words and its symbol.
 - Nearness is measured on the screen, between the centers of cells. Pins and the home button get
-  their cells first, and one of them is kept from a nearer cell only by another on its pages. The
-  other buttons move as little as they can in all, by the square of each distance. The most used one
-  on a new page counts 2,001 times as much as an unused one, and the rest in proportion.
+  their cells first. One of them is kept from a nearer cell only by others on its pages that have
+  no free cell to go to, or would lose as much as it gained. The other buttons move as little as
+  they can in all. A move counts by the square of its distance. The most used of the pins, or of a
+  new page's other buttons, counts 2,001 times as much as an unused one, and the rest in proportion.
 - A button with copies in several places aims for its most used copy on the page where it's used
   most. A tie goes to the earlier.
 - Links compete with phrases by their own counts of use. A tie goes to the earlier in reading order.

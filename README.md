@@ -68,8 +68,8 @@ tested, and if it didn't, the program would panic and write nothing.
 - A refit succeeds unless it has one of those reasons, and doesn't give up on these small boards.
 - Which button leads home, and which buttons are on each page, so that the most used ones stay.
 - Nearness. No other arrangement of a page's ordinary buttons moves them less. A pin or the home
-  button is kept from a nearer cell only by another of those on its pages. If they all meet on one
-  page they have the best arrangement, and otherwise there may be a better one.
+  button gets a nearer cell whenever those in its way can move aside for less than it gains. If they
+  all meet on one page they have the best arrangement, and otherwise there may be a better one.
 
 **Tested in other ways, and not proved:** that damage changes the checksum, that the file matches
 FORMAT.md, that a crash or a power cut leaves a whole new file or none, the command line, the

@@ -43,49 +43,81 @@ pub fn choose_positions(pages: [List<Item>], grid: Grid) -> Map<Button, Size> fa
 
   var positions = traded(anchors, grid, search(anchors, grid, max_retries))
   settle(anchors, grid, edit positions)
-  positions
+  Map.of_pairs(List.filled_by(anchors.size, i => (anchors[i].item.button, positions[i])))
 }
 
 // The search serves the first anchors best. Anchors that share a position can move together without
 // a clash, so those groups now trade positions for the good of all.
-fn traded(anchors: [Anchor], grid: Grid, found: [Size]) -> Map<Button, Size> {
+fn traded(anchors: [Anchor], grid: Grid, found: [Size]) -> List<Size> {
   var sharing = Map<Size, List<Item>>()
   for i, position in found { sharing.get_or_insert(position, []).push(anchors[i].item) }
 
-  groups = sharing.values()
-  nearest = nearest_positions(groups.map(group => placing.combined(group)), grid, grid.positions())
+  groups = sharing.values().map(group => placing.combined(group))
+  nearest = nearest_positions(groups, grid, grid.positions())
+  var trades = Map<Size, Size>()
+  for i, position in sharing.keys() { trades[position] = nearest[i] }
 
-  var positions = Map<Button, Size>()
-  for i, group in groups {
-    for item in group { positions[item.button] = nearest[i] }
-  }
-
-  positions
+  found.map(position => trades[position])
 }
 
-// A trade can drag an anchor along with its group, away from a cell that's free on its own pages.
-// So anchors move to nearer cells, the most used first, until none can.
-fn settle(anchors: [Anchor], grid: Grid, edit positions: Map<Button, Size>) {
-  var taken = List.filled(grid.size(), Set<Size>())
-  for anchor in anchors { taken[positions[anchor.item.button]].extend(anchor.pages) }
-
-  by_use = anchors.sorted_by(anchor => -anchor.item.uses)
-  cells = grid.positions()
+// A trade can drag an anchor along with its group, for a reason that isn't on its own pages. So
+// anchors move to nearer cells, the most used first, until no move saves anything.
+fn settle(anchors: [Anchor], grid: Grid, edit positions: List<Size>) {
+  neighbors = neighbors_of(anchors)
+  weights = placing.weights(anchors.map(anchor => anchor.item))
+  by_use = List.filled_by(anchors.size, i => i).sorted_by(i => -anchors[i].item.uses)
   var is_settled = false
   while not is_settled {
     is_settled = true
-    for anchor in by_use {
-      edit position = positions[anchor.item.button]
-      distance = anchor.distance_to(grid, position)
-      nearer =
-        cells.filter(cell => anchor.distance_to(grid, cell) < distance and anchor.fits(taken[cell]))
-      nearest = nearer.min_by(cell => anchor.distance_to(grid, cell)) else continue
-      release(edit taken[position], anchor)
-      taken[nearest].extend(anchor.pages)
-      position = nearest
-      is_settled = false
+    for i in by_use {
+      for cell in anchors[i].nearer_cells(grid, positions[i]) {
+        moves = moves_to(cell, i, anchors, neighbors, grid, positions) else continue
+        saving = moves.sum(((moved, to)) => {
+          anchor = anchors[moved]
+          weights[moved]
+            * (anchor.distance_to(grid, positions[moved]) - anchor.distance_to(grid, to))
+        })
+
+        if saving <= 0 { continue }
+        for (moved, to) in moves { positions[moved] = to }
+        is_settled = false
+        break
+      }
     }
   }
+}
+
+// Returns the moves that give a cell to the anchor `mover`, each as an anchor and its new position.
+// Those in its way go to their nearest free cells, and it's none if one of them has nowhere to go.
+// They share that cell now, so they never meet, and can't clash with each other.
+fn moves_to(
+  cell: Size,
+  mover: Size,
+  anchors: [Anchor],
+  neighbors: [List<Size>],
+  grid: Grid,
+  positions: [Size],
+) -> List<(Size, Size)>? {
+  var moves: List<(Size, Size)> = [(mover, cell)]
+  for rival in neighbors[mover].filter(other => positions[other] == cell) {
+    var is_free = List.filled(grid.size(), true)
+    for other in neighbors[rival] {
+      is_free[if other == mover { cell } else { positions[other] }] = false
+    }
+
+    free = grid.positions().filter(position => is_free[position])
+    moves.push((rival, try free.min_by(position => anchors[rival].distance_to(grid, position))))
+  }
+
+  moves
+}
+
+// The nearest comes first.
+fn Anchor.nearer_cells(self, grid: Grid, position: Size) -> List<Size> {
+  distance = @distance_to(grid, position)
+  grid.positions()
+    .filter(cell => @distance_to(grid, cell) < distance)
+    .sorted_by(cell => @distance_to(grid, cell))
 }
 
 // `taken` has the pages on which a position is in use.

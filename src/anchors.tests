@@ -33,9 +33,9 @@ test "an anchor doesn't follow another that has to make way" {
 }
 
 test "an anchor settles into a cell that a less used one has just left" {
-  var positions = Map.of_pairs([(phrase("a"), Size(1)), (phrase("b"), Size(0))])
+  var positions: List<Size> = [1, 0]
   settle(gather(anchors_in(["a:9 . b:1"])), one_row, edit positions)
-  expect positions[phrase("a")] == 0 and positions[phrase("b")] == 2
+  expect positions == [0, 2]
 }
 
 test "a choice that leads to a dead end is undone" {

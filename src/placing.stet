@@ -81,19 +81,23 @@ pub fn combined(items: [Item]) -> Item {
   Item { ..favorite, uses: items.sum(item => item.uses) }
 }
 
-// Gives each item one of the free positions, so that the items move as little as they can in all.
-// A move counts for more the more that a button is used. Distances are squared, so two short moves
-// beat one long one, and neighbors tend to stay in order.
+// Returns how much each item's move counts, which is more the more that its button is used.
+pub fn weights(items: [Item]) -> List<Int> {
+  most_uses = items.map(item => item.uses).max() else return []
+  items.map(item => if most_uses == 0 { 1 } else { 1 + item.uses * max_extra_weight / most_uses })
+}
+
+// Gives each item one of the free positions, so that the items move as little as they can in all,
+// by their weights. Distances are squared, so two short moves beat one long one, and neighbors tend
+// to stay in order.
 pub fn nearest_positions(items: [Item], grid: Grid, free: [Size]) -> List<Size> {
   require items.size <= free.size
 
-  most_uses = items.map(item => item.uses).max() else return []
   centers = free.map(position => center(grid, position))
   var costs = List<u32>()
-  for item in items {
-    weight = if most_uses == 0 { 1 } else { 1 + item.uses * max_extra_weight / most_uses }
+  for i, weight in weights(items) {
     for place in centers {
-      costs.push(u32(weight * squared_distance(item.place, place)))
+      costs.push(u32(weight * squared_distance(items[i].place, place)))
     }
   }
 
