@@ -26,6 +26,12 @@ test "a page with no way home gets her own home button, in its usual place" {
     == ["B: tea top>0:4 / . .", "C: a top>0 / b c"]
 }
 
+test "a home button that's on every page is enough, even if she can also say its word" {
+  sketches = ["yes b>1 / no c>2", "yes tea / no home>0:300", "yes home:5 / no home>0:200"]
+  expect fitted(sketches, two_by_two, pins: "yes no home>0")[1..]
+    == ["B: yes tea / no home>0:300", "C: yes home:5 / no home>0:200"]
+}
+
 test "a pin has one position, even if it had several, and is repeated on added pages" {
   sketches = ["yes:9 a:6 b:5 c:4 / d:3 e:2 . b>1:7", "f . / . yes:1"]
   expect fitted(sketches, two_by_three, pins: "yes") == [
