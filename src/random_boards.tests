@@ -82,6 +82,29 @@ fn tangled_board(edit rng: random.Rng) -> Board {
   Board { pins: pins + others[..rng.below(2)], pages }
 }
 
+// Returns a random case in which every page but home has one link to home, whose label no other
+// link has. Some pages may have a phrase with that label, or a more used link to home.
+pub fn homeward_case(seed: u64, kind: Kind) -> (Board, Grid) {
+  (board, grid) = random_case(seed, kind)
+  var rng = random.new(~seed), pages = List<Page>()
+  link = Button { words: "Home", symbol: "🏠", action: :open(0) }
+  rivals = [Button { ..link, action: :say }, Button { ..link, words: "Start" }]
+  for index, page in board.pages {
+    var cells = copy page.cells
+    for button in rivals {
+      if rng.below(3) > 0 { cells[rng.below(cells.size)] = Cell { button, uses: 9 } }
+    }
+
+    if index > 0 {
+      cells[rng.below(cells.size)] = Cell { button: link, uses: 1 }
+    }
+
+    pages.push(Page { ..page, cells })
+  }
+
+  (Board { ..board, pages }, grid)
+}
+
 // Returns a board with dozens of pins, and a grid that's sure to fit them: taken in turn, each one
 // meets too few of the earlier ones to find every cell taken.
 pub fn many_pins_case(seed: u64) -> (Board, Grid) {

@@ -1,5 +1,5 @@
 import ./model { Habit, Seat, buttons_of, cells_of, habit_of, positions_of, uses_of }
-import ./random_boards { Kind, many_pins_case, random_case }
+import ./random_boards { Kind, homeward_case, many_pins_case, random_case }
 import ./samples { sketch_board, sketches_of }
 
 const two_by_two = Grid { rows: 2, columns: 2 }
@@ -241,6 +241,21 @@ test "her home button has one position, and is on every page but home" (seed: u6
   home = model.home_button(was)
   expect Set.of(now.pages.flat_map(page => positions_of(page, home))).size <= 1
   expect now.pages[1..].all(page => positions_of(page, home).size == 1)
+}
+
+test "if one button already leads home from every page, no page is given another" (
+  seed: u64,
+  kind: Kind,
+) {
+  (was, grid) = homeward_case(seed, kind)
+  if refusal_of(was, grid) is not none { return }
+  now = fit_board(was, grid)
+  for index, page in was.pages {
+    ways_home = buttons_of(now.pages[index]).filter(button => button.action == :open(home_page))
+    expect ways_home.all(button => buttons_of(page).has(button))
+  }
+
+  expect fit_board(now, grid) == now
 }
 
 test "each page has its anchors, and as many of the most used buttons as fit" (
