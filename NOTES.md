@@ -35,9 +35,10 @@
   a page has, or whose link would look like one of her buttons. The link to the next has "⏩" and
   that name, and takes the last free cell. It isn't labeled "More", which is a word that she may say.
 - A page's pins are repeated on its added pages, unless with the home button they'd fill over half.
-- The home button is her own link to home that's on the most pages, and then the most used, unless
-  its label means something else elsewhere, as "Back" may. If she has none, "🏠 Home page" is added
-  near the bottom left. Her other links to home are ordinary buttons.
+- The home button is her own link to home that's on the most other pages, and then the most used.
+  A link is passed over if its label opens another page elsewhere, as "Back" may, or if she can also
+  say that label and some page besides home lacks the link. If that leaves none, "🏠 Home page" is
+  added near the bottom left. Her other links to home are ordinary buttons.
 - A button that the refit adds or repeats starts with no uses.
 - Copies of one button on a page become one, with all their uses.
 - A page that couldn't be reached is refitted too, and stays out of reach.

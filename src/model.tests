@@ -15,15 +15,19 @@ pub fn uses_of(cells: [Cell], button: Button) -> Int {
 
 pub fn home_button(board: Board) -> Button {
   cells = board.pages.flat_map(cells_of)
+  away = board.pages[1..]
   own = cells.map(cell => cell.button).filter(button => {
-    cells.all(
-      other => other.button.label() != button.label() or other.button.action == Action.open(0)
-    )
+    is_everywhere = away.all(page => buttons_of(page).has(button))
+    button.action == Action.open(0) and cells.all(other => {
+      other.button.label() != button.label()
+        or other.button.action == Action.open(0)
+        or (other.button.action is :say and is_everywhere)
+    })
   })
 
   best = own.min_by(
     button => (
-      -board.pages.count(page => buttons_of(page).has(button)),
+      -away.count(page => buttons_of(page).has(button)),
       -uses_of(cells, button),
       button.label(),
     )

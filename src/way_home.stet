@@ -5,21 +5,35 @@ import ./placing { Item }
 // It isn't just "Home", which may be a word that she says.
 const added_button = Button { words: "Home page", symbol: "🏠", action: :open(home_page) }
 
-// Returns her own home button if she has one, as an unused copy for the pages that lack it. A label
-// such as "Back", which does something else on another page, would mislead her, so it's passed
-// over.
+// Returns her own home button if she has one, as an unused copy for the pages that lack it.
 pub fn home_item(pages: [List<Item>]) -> Item {
   claim result.uses == 0
 
   items = pages.flat_map(items => items)
-  other_labels = Set.of(items.filter(item => not leads_home(item)).map(item => item.button.label()))
+  link_labels = labels(items, item => item.button.action is :open(to) and to != home_page)
+  phrase_labels = labels(items, item => item.button.action is :say)
+
+  // For each link to home, this counts the pages that have it, apart from home itself.
+  var page_counts = Map<Button, Int>()
+  for item in pages[1..].flat_map(away => away.filter(leads_home)) {
+    page_counts.increment(item.button)
+  }
+
+  // A label such as "Back", which opens another page elsewhere, would mislead her. So would one
+  // that she can also say, unless she already has that link on every page.
   copies = items
-    .filter(item => leads_home(item) and not other_labels.has(item.button.label()))
+    .filter(item => leads_home(item) and not link_labels.has(item.button.label()))
     .group_by(item => item.button)
+    .filter((button, _) => {
+      not phrase_labels.has(button.label()) or (page_counts.get(button) else 0) == pages.size - 1
+    })
     .values()
 
-  // She knows best the one that's on the most pages, and then the one that she uses most.
-  best = copies.min_by(each => (-each.size, -each.sum(item => item.uses), each[0].button.label()))
+  // She knows best the one that's on the most of those pages, and then the one that she uses most.
+  best = copies.min_by(each => {
+    button = each[0].button
+    (-(page_counts.get(button) else 0), -each.sum(item => item.uses), button.label())
+  })
 
   // Even if it was passed over, she may have the very button that would be added, and know its
   // place.
@@ -32,3 +46,7 @@ pub fn home_item(pages: [List<Item>]) -> Item {
 }
 
 fn leads_home(item: Item) -> Bool { item.button.action == :open(home_page) }
+
+fn labels(items: [Item], is_wanted: fn(Item) -> Bool) -> Set<Text> {
+  Set.of(items.filter(is_wanted).map(item => item.button.label()))
+}
