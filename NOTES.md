@@ -9,6 +9,20 @@
 - **May the search for pins' positions give up?** It's graph coloring, so it stops after 100,000
   retries and says so. That takes a tangle, in which each pin shares pages with at least as many
   others of the tangle as the grid has cells, counting the home button. Such a board might still fit.
+- **Must pins have the very best arrangement?** If they don't all meet on one page, a better one is
+  missed when it takes several pins to make way in turn. Finding it needs a search that can be slow.
+- **Are two pinned "Back" buttons one pin, if they open different pages?** They're taken to be two,
+  so they can end up in different cells though they had the same one. They could be kept together.
+- **Which of her links should become the home button?** Any link to home may, even a blank one. But
+  if she can also say "🏠 Home" and one page lacks her "🏠 Home" link, every page gets "🏠 Home page"
+  as well, which costs a cell, and is added even if she has another button with that label. She
+  could be asked to name the button instead.
+- **How many presses is "within reach"?** There's no limit. Added pages form a chain, so a full 7x12
+  page with two pins takes up to 40 presses on a 2x3 grid. A tree would take fewer, but more links.
+- **Should the report shorten a long phrase?** It shows each one whole, so a stored speech makes
+  every line of the table that wide.
+- **Should the new file be as private as the old one?** It gets the usual permissions of a new file,
+  so others on the computer may be able to read her phrases even if they couldn't before.
 
 ## Rules that must always hold
 1. Everything that I could say before, I can still say, with exactly the same words and symbol.
@@ -28,8 +42,8 @@
   no free cell to go to, or would lose as much as it gained. The other buttons move as little as
   they can in all. A move counts by the square of its distance. The most used of the pins, or of a
   new page's other buttons, counts 2,001 times as much as an unused one, and the rest in proportion.
-- A button with copies in several places aims for its most used copy on the page where it's used
-  most. A tie goes to the earlier.
+- A button with several copies on a page aims for the most used one. A pin or the home button aims
+  for its place on the page where it's used most. A tie goes to the earlier.
 - Links compete with phrases by their own counts of use. A tie goes to the earlier in reading order.
 - A page's added pages form a chain, named "Food 2", "Food 3" and so on, skipping any name that
   a page has, or whose link would look like one of her buttons. The link to the next has "⏩" and

@@ -45,6 +45,7 @@ tested, and if it didn't, the program would panic and write nothing.
   with the same counts of use. A link still opens the same page. The only new buttons are unused
   links to home or to the chain's added pages.
 - Each pinned button is still pinned, is still on its pages, and has one position on all of them.
+  Links that look alike but open different pages are different buttons.
 - Every page but home has a button that opens the home page. It's the same button on all of them,
   and has one position.
 - Every page has the new grid.
@@ -61,12 +62,15 @@ tested, and if it didn't, the program would panic and write nothing.
 - The only way that the program writes a file is by a call that refuses a name that's in use.
 - If a refit is refused, the reason is true: the page does need that many cells, the pins and the
   home button can't each have one position, or the copies do have too many uses. That's for the home
-  button that was chosen, and choosing it is only tested. The search may also give up, and nothing
-  is proved about when it does, so that can happen to a board that would fit.
+  button that was chosen, and choosing it is only tested. The search for pins' positions may also
+  give up, even on a board that would fit, and nothing is proved about when it does.
 
 **Tested against a plain model of NOTES.md,** on random boards:
-- A refit succeeds unless it has one of those reasons, and doesn't give up on these small boards.
-- Which button leads home, and which buttons are on each page, so that the most used ones stay.
+- A refit succeeds unless it has one of those reasons, and doesn't give up on small boards. Nor
+  does it give up on dozens of pins, if they're not in a tangle.
+- Which button leads home, and which buttons are on each page, so that the most used ones stay. If
+  one button already leads home from every page, and no link like it goes elsewhere, no page is
+  given another.
 - Nearness. No other arrangement of a page's ordinary buttons moves them less. A pin or the home
   button gets a nearer cell whenever those in its way can move aside for less than it gains. If they
   all meet on one page they have the best arrangement, and otherwise there may be a better one.
