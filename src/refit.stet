@@ -48,6 +48,7 @@ fn lay_out(board: Board, grid: NewGrid) -> Board {
   pins = Set.of(board.pins)
   var contents = List<Contents>()
   for index in 0..board.pages.size {
+    // This ties the anchors back to the board, so that a clash among them is a true reason.
     invariant every done, each in contents { are_contents_of(each, board, home.button, done) }
 
     contents.push(sort_out(board, index, items[index], pins, home, grid))
