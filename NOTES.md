@@ -1,24 +1,9 @@
 # Notes
 
 ## Open questions
-- **What if the pins don't fit the new grid?** Moving a pinned button to an added page would defeat
-  the pin, so the refit is refused, and she can choose between fewer pins and a larger grid.
-- **Is "the same position" the old one?** A grid of another size has no such cell. A pinned button
-  gets one new cell near its old place, and has that cell on every page.
-- **How short is "a way home"?** It's taken to be one press of a button that says nothing.
-- **May the search for pins' positions give up?** It's graph coloring, so it stops after 100,000
-  retries and says so. That takes a tangle, in which each pin shares pages with at least as many
-  others of the tangle as the grid has cells, counting the home button. Such a board might still fit.
-- **Must pins have the very best arrangement?** If they don't all meet on one page, a better one is
-  missed when it takes several pins to make way in turn. Finding it needs a search that can be slow.
 - **Are two pinned "Back" buttons one pin, if they open different pages?** They're taken to be two,
   so they can end up in different cells though they had the same one. They could be kept together.
-- **Which of her links should become the home button?** Any link to home may, even a blank one. But
-  if she can also say "🏠 Home" and one page lacks her "🏠 Home" link, every page gets "🏠 Home page"
-  as well, which costs a cell, and is added even if she has another button with that label. She
-  could be asked to name the button instead.
-- **How many presses is "within reach"?** There's no limit. Added pages form a chain, so a full 7x12
-  page with two pins takes up to 40 presses on a 2x3 grid. A tree would take fewer, but more links.
+- **Should a blank link become the home button?** Any link to home may, even a blank one.
 - **Should the report shorten a long phrase?** It shows each one whole, so a stored speech makes
   every line of the table that wide.
 - **Should the new file be as private as the old one?** It gets the usual permissions of a new file,
@@ -37,6 +22,7 @@
 
 ## Other rules
 - A press is one link or one phrase, counted from the home page. A phrase is its words and its symbol.
+- A pin's one position is a cell of the new grid. A way home is one press that says nothing.
 - Nearness is measured on the screen, between the centers of cells. Pins and the home button get
   their cells first. One of them is kept from a nearer cell only by others on its pages that have
   no free cell to go to, or would lose as much as it gained. The other buttons move as little as
@@ -48,6 +34,7 @@
 - A page's added pages form a chain, named "Food 2", "Food 3" and so on, skipping any name that
   a page has, or whose link would look like one of her buttons. The link to the next has "⏩" and
   that name, and takes the last free cell. It isn't labeled "More", which is a word that she may say.
+  There's no limit on a chain's length, or on the presses that a phrase takes.
 - A page's pins are repeated on its added pages, unless with the home button they'd fill over half.
 - The home button is her own link to home that's on the most other pages, and then the most used.
   A link is passed over if its label opens another page elsewhere, as "Back" may, or if she can also
@@ -61,3 +48,5 @@
 - A refit is refused if a page has no room for its pins, the home button and a link onward; if the
   pins and the home button can't each have one position; if the search for those gives up, after
   100,000 retries; or if copies of a button add up to more uses than a file can hold.
+- The search gives up only on a tangle, in which each pin shares pages with at least as many others
+  of the tangle as the grid has cells, counting the home button. Such a board might still fit.
