@@ -1,4 +1,5 @@
 // These tests run the real main on a simulated machine.
+import file_details
 import server/scenarios { CommandResult, check_all_or_nothing, read_file_bytes, run_command }
 import ./samples { sketch_board }
 
@@ -117,6 +118,21 @@ test "refit won't write over the old board" with scenarios {
     old_file = read_file_bytes("old")
     expect run_command("refit old old --grid 3x4") == failure(3, `"old": it already exists`)
     expect read_file_bytes("old") == old_file
+  })
+}
+
+fn mode_of(path: Path) -> Int {
+  details = file_details.metadata(path, follow: false) else panic("the file is there")
+  details.mode & 0o7777
+}
+
+test "a new board is its owner's alone, whatever the old file allowed" with scenarios {
+  with_tool(() => {
+    expect mode_of("old") == 0o600
+    old_mode = each(0o600, 0o400, 0o666)
+    file_details.chmod("old", old_mode)
+    expect run_command("refit old new --grid 3x4").exit_code == 0
+    expect mode_of("new") == 0o600 and mode_of("old") == old_mode
   })
 }
 

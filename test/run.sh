@@ -36,6 +36,18 @@ ln -s old.board link.board
 expect_exit 3 "$PROGRAM" refit old.board link.board --grid 3x4
 cmp old.board copy.board
 
+# A new board is its owner's alone, whatever the umask.
+for mask in 000 022 077; do
+  (
+    umask $mask
+    expect_exit 0 "$PROGRAM" pack maya.json packed$mask
+    chmod 666 old.board
+    expect_exit 0 "$PROGRAM" refit old.board fitted$mask --grid 3x4
+    ls -l packed$mask fitted$mask | cut -c 1-10 | uniq > modes
+    test "$(cat modes)" = -rw------- || { echo "umask $mask gave $(cat modes)"; exit 1; }
+  )
+done
+
 expect_exit 2 "$PROGRAM" pack missing new.board
 expect_text err 'no such file or folder'
 
