@@ -6,8 +6,6 @@
 - **Should a blank link become the home button?** Any link to home may, even a blank one.
 - **Should the report shorten a long phrase?** It shows each one whole, so a stored speech makes
   every line of the table that wide.
-- **Should the new file be as private as the old one?** It gets the usual permissions of a new file,
-  so others on the computer may be able to read her phrases even if they couldn't before.
 
 ## Rules that must always hold
 1. Everything that I could say before, I can still say, with exactly the same words and symbol.
@@ -19,6 +17,7 @@
    the board that was reported.
 7. My counts of use are kept, each link opens the page that it did, and I'm given no new phrase.
 8. If a refit is refused, the reason that I'm given is true.
+9. Nobody else on the computer can read my new board until I let them.
 
 ## Other rules
 - A press is one link or one phrase, counted from the home page. A phrase is its words and its symbol.

@@ -34,6 +34,10 @@ A grid is ROWSxCOLUMNS, with sides of up to 32, and a new one needs at least 3 c
 is 1 if the board can't be fitted to it, 2 for a bad command line or input, and 3 if the new file or
 the output can't be written, as when that file already exists.
 
+A board that `refit` or `pack` writes can be read and written by its owner alone (mode 0600), from
+the moment that it's created, whatever the old file allowed. To share it, use `chmod`. A disk that
+has no permissions, such as a FAT memory stick, can't keep it private.
+
 ## How sure it is
 
 **Checked on every refit,** before anything is saved. It's proved that `refit` saves only a board
@@ -76,5 +80,5 @@ tested, and if it didn't, the program would panic and write nothing.
   all meet on one page they have the best arrangement, and otherwise there may be a better one.
 
 **Tested in other ways, and not proved:** that damage changes the checksum, that the file matches
-FORMAT.md, that a crash or a power cut leaves a whole new file or none, the command line, the
-wording of messages, and what `pack` and `show` make.
+FORMAT.md, that a crash or a power cut leaves a whole new file or none, that the new file is
+private, the command line, the wording of messages, and what `pack` and `show` make.

@@ -121,6 +121,9 @@ fn report_error(exit_code: u8, message: Str) -> u8 {
 }
 
 fn main() -> u8 {
+  // A board holds all that she says, so every file is created with mode 0600.
+  system.private_file_modes()
+
   options = cli.read<Options>("talkboard") catch e { return cli.report(e) }
   run(options.command) catch failure {
     return match failure {
