@@ -1,4 +1,5 @@
-import ./samples { sketch_board }
+import ./board { Cell }
+import ./samples { phrase, sketch_board }
 
 test "each phrase has one row, with the uses of all its copies" {
   was = sketch_board(["hi:2 bye:1 b>1:50", "tea:3 hi:4", "lost:9"])
@@ -25,4 +26,45 @@ test "a board that has never been used has no average" {
 test "a phrase can't send escapes to the terminal" {
   hostile = sketch_board(["\u{1b}[2J"])
   expect not compare(hostile, hostile).contains("\u{1b}")
+}
+
+// Returns the report's table for a board that has only this phrase.
+fn table_of(only: Button) -> List<Text> {
+  var sample = sketch_board(["."])
+  sample.pages[0].cells[0] = Cell { button: only, uses: 7 }
+  compare(sample, sample).lines()[..2].map(line => copy line)
+}
+
+// Returns what that table shows of the phrase, and expects its numbers to follow.
+fn shown_of(only: Button) -> Text {
+  line = table_of(only)[1]
+  copy (line.strip_suffix("     7       1      1") else panic("the numbers are wrong"))
+}
+
+test "a phrase is shown whole up to 40 columns, and is otherwise cut between characters" {
+  start = "a".repeat(38)
+  expect shown_of(phrase("{start}bc")) == "{start}bc"
+  expect shown_of(phrase("{start}bcd")) == "{start}b…"
+  expect shown_of(phrase("{start}茶")) == "{start}茶"
+  expect shown_of(phrase("{start}{each("茶", "👨‍👩‍👧", "🇬🇧", "👍🏽")}b")) == "{start}…"
+  expect shown_of(phrase("{start}e\u{301}bc")) == "{start}e\u{301}…"
+}
+
+test "the symbol counts toward a phrase's width" {
+  words = "a".repeat(36)
+  expect shown_of(Button { ..phrase("{words}b"), symbol: "💧" }) == "💧 {words}b"
+  expect shown_of(Button { ..phrase("{words}bc"), symbol: "💧" }) == "💧 {words}…"
+}
+
+test "a line break counts as the mark that's shown for it" {
+  start = "a".repeat(38)
+  expect shown_of(phrase("{start}\nb")) == "{start}\u{fffd}b"
+  expect shown_of(phrase("{start}\n\nb")) == "{start}\u{fffd}…"
+}
+
+test "phrases that look alike once cut have a line each" {
+  start = "a".repeat(39)
+  sample = sketch_board(["{start}bb:2 b>1", "{start}cc:1"])
+  expect compare(sample, sample).lines()[1..3]
+    == ["{start}…     2       1      1", "{start}…     1       2      2"]
 }
