@@ -137,7 +137,19 @@ spec fn shows_row(line: [Text], row: Row) -> Bool {
     and shows_change(line[4], row)
 }
 
+// A phrase that a table would draw in 40 columns or fewer is whole, and any other is cut to fit.
 spec fn shows_phrase(text: [u8], phrase: Button) -> Bool {
+  label = phrase.label()
+  drawn = unicode.format_table([[label]], []).trim_suffix("\n")
+  is_label(label, phrase)
+    and if unicode.display_width(drawn) <= 40 {
+      text == label.bytes
+    } else {
+      text == unicode.truncate(drawn, 40, "…").bytes
+    }
+}
+
+spec fn is_label(text: [u8], phrase: Button) -> Bool {
   text
     == phrase.symbol.bytes
       + (if phrase.symbol.is_empty() { "" } else { " " }).bytes

@@ -68,3 +68,37 @@ test "phrases that look alike once cut have a line each" {
   expect compare(sample, sample).lines()[1..3]
     == ["{start}…     2       1      1", "{start}…     1       2      2"]
 }
+
+// A character as she sees it, how the report shows it, and how many columns that takes.
+table Piece  | text: Str  | shown: Str?                             | width: Int {
+  letter     | "a"        | none                                    | 1
+  space      | " "        | none                                    | 1
+  accented   | "e\u{301}" | none                                    | 1
+  wide       | "茶"       | none                                    | 2
+  flag       | "🇬🇧"       | none                                    | 2
+  family     | "\u{1f468}\u{200d}\u{1f469}\u{200d}\u{1f467}" | none | 2
+  line_break | "\n"       | "\u{fffd}"                              | 1
+  tab        | "\t"       | "\u{fffd}"                              | 1
+  direction  | "\u{200f}" | ""                                      | 0
+}
+
+type Lead = Int where 20 <= it <= 40
+
+test "the table shows as much of any phrase as fits, and no more" (lead: Lead, rest: List<Piece>) {
+  pieces = List.filled(lead, Piece.letter) + rest
+  is_cut = pieces.sum(piece => piece.width) > 40
+  var expected = "", width = 0
+  for piece in pieces {
+    width += piece.width
+    if is_cut and width > 39 { break }
+    expected.add(piece.shown else piece.text)
+  }
+
+  if is_cut { expected.add("…") }
+  expect shown_of(phrase(pieces.map(piece => piece.text).join(""))) == expected
+}
+
+test "no phrase makes the table wider than 69 columns" (words: Text, symbol: Text, times: u8) {
+  lines = table_of(Button { words: words.repeat(times), symbol, action: :say })
+  expect lines.all(line => unicode.display_width(line) <= 69)
+}
