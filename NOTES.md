@@ -4,8 +4,6 @@
 - **Are two pinned "Back" buttons one pin, if they open different pages?** They're taken to be two,
   so they can end up in different cells though they had the same one. They could be kept together.
 - **Should a blank link become the home button?** Any link to home may, even a blank one.
-- **Should the report shorten a long phrase?** It shows each one whole, so a stored speech makes
-  every line of the table that wide.
 
 ## Rules that must always hold
 1. Everything that I could say before, I can still say, with exactly the same words and symbol.
@@ -18,9 +16,11 @@
 7. My counts of use are kept, each link opens the page that it did, and I'm given no new phrase.
 8. If a refit is refused, the reason that I'm given is true.
 9. Nobody else on the computer can read my new board until I let them.
+10. My board keeps every phrase whole, however the report shortens it.
 
 ## Other rules
 - A press is one link or one phrase, counted from the home page. A phrase is its words and its symbol.
+- The report measures a phrase as it's shown, so a line break or a tab, shown as "�", takes a column.
 - A pin's one position is a cell of the new grid. A way home is one press that says nothing.
 - Nearness is measured on the screen, between the centers of cells. Pins and the home button get
   their cells first. One of them is kept from a nearer cell only by others on its pages that have

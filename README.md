@@ -20,6 +20,9 @@ Build it with `stet build`, which writes tmp/main. Then, to try it on the exampl
     Pages: 4 before, 7 after.
     Average presses, weighted by use: 1.26 before, 1.44 after.
 
+A phrase that's wider than 40 terminal columns with its symbol is cut there, between whole
+characters, to at most 39 and "…". It still has its own line, and the file and `show` keep every word.
+
 `show` draws the pages. A link is in brackets, and a pinned button has a star:
 
     Food (3x4)
@@ -56,9 +59,10 @@ tested, and if it didn't, the program would panic and write nothing.
 
 **Proved** for every board:
 - The report's table has exactly one line for each phrase on the old board. That line has the
-  phrase's uses, the fewest presses that say it from home before and after, and the difference. It
-  has "-" for a count only if the phrase is out of reach. A library pads the columns, and that, the
-  order of the lines and the summary below them are only tested.
+  phrase, which is whole unless it's wider than 40 columns, its uses, the fewest presses that say it
+  from home before and after, and the difference. It has "-" for a count only if the phrase is out
+  of reach. A library measures and cuts the phrases and pads the columns. That, the order of the
+  lines and the summary below them are only tested.
 - `refit` writes to standard output only after it has saved. If it succeeds, that output is exactly
   the report on the board that it read from the old file and the board that it saved in the new one.
 - The bytes that are saved read back as exactly that board.

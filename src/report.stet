@@ -7,6 +7,7 @@ import ./usage { uses_on }
 // A count of presses is none if no route from home leads to the phrase.
 data Row { phrase: Button, uses: Int, before: Int?, after: Int? }
 
+const max_phrase_columns = 40
 const heading: List<Text> = ["Phrase", "Uses", "Before", "After", "Change"]
 const alignments: List<unicode.Align> = [:left, :right, :right, :right, :right]
 
@@ -63,7 +64,7 @@ fn table_lines(rows: [Row]) -> List<List<Text>> {
   var lines: List<List<Text>> = [heading]
   for row in rows {
     lines.push([
-      row.phrase.label(),
+      phrase_text(row.phrase),
       "{row.uses}",
       count_text(row.before),
       count_text(row.after),
@@ -72,6 +73,15 @@ fn table_lines(rows: [Row]) -> List<List<Text>> {
   }
 
   lines
+}
+
+// It's measured as the table will draw it, where a control character, such as a line break, becomes
+// a mark that takes a column.
+fn phrase_text(phrase: Button) -> Text {
+  label = phrase.label()
+  drawn = unicode.format_table([[label]], []).trim_suffix("\n")
+  if unicode.display_width(drawn) <= max_phrase_columns { return label }
+  unicode.truncate(drawn, max_phrase_columns)
 }
 
 fn count_text(count: Int?) -> Text {
