@@ -4,6 +4,7 @@ import server/scenarios { CommandResult, check_all_or_nothing, read_file_bytes, 
 import ./samples { sketch_board }
 
 const maya: [u8] = embed "../examples/maya.json"
+const blank_link: [u8] = embed "../test/blank_link.json"
 
 // Runs a test's commands on a machine that has the example's description, and its board in `old`.
 fn with_tool(scene: fn()) {
@@ -100,6 +101,48 @@ test "pins that clash, and counts that are too large, are explained" with scenar
     expect refit_to_row(sketch_board(["a:4294967295 a:1"]))
       == failure(1, `the copies of "a" on one page have more uses than a file can hold`)
     expect read_file_bytes("new") is none
+  })
+}
+
+// Packs the description, and returns how a refit of it to the file `new` ends.
+fn pack_and_refit(description: [u8], grid: Str) -> CommandResult {
+  scenarios.write_file("board.json", description)
+  expect run_command("pack board.json packed") == CommandResult {}
+  run_command("refit packed new --grid {grid}")
+}
+
+test "a blank link isn't the way home, and only the report cuts a long phrase" with scenarios {
+  with_tool(() => {
+    expect pack_and_refit(blank_link, "2x2") == CommandResult {
+      stdout: """
+        Phrase                                    Uses  Before  After  Change
+        I use this board to talk, so please giv…     7       2      2
+        tea                                          5       2      2
+        please speak to me, and not to my helper     2       2      2
+        I use this board to talk, so please giv…     1       2      2
+
+        Pages: 3 before, 3 after.
+        Average presses, weighted by use: 2.00 before, 2.00 after.
+
+        """,
+    }
+
+    expect run_command("show new") == CommandResult {
+      stdout: """
+        Home (2x2)
+        [Food]   [Talk]
+        [Next]*  [Next]*
+
+        Food (2x2)
+        tea             .
+        [🏠 Home page]  []
+
+        Talk (2x2)
+        I use this board to talk, so please give me time to answer  please speak to me, and not to my helper
+        [🏠 Home page]                                              I use this board to talk, so please give it back
+
+        """,
+    }
   })
 }
 

@@ -25,3 +25,23 @@ test "if she already has the button that would be added, it keeps its place" {
   lookalike = Item { ..hers, button: Button { ..added_button, action: :say } }
   expect home_item([[lookalike], [hers], []]) == hers
 }
+
+test "a link that shows nothing is used only if every page has it already" {
+  (words, symbol) = each(("", ""), ("  ", ""), ("", " "), ("\u{a0}", "\u{3000}"))
+  blank = Item {
+    button: Button { ..added_button, words, symbol },
+    uses: 9,
+    place: placing.bottom_left,
+  }
+
+  top = Item { ..blank, button: Button { ..added_button, words: "top", symbol: "" }, uses: 0 }
+  expect home_item([[], [blank], []]).button == added_button
+  expect home_item([[blank], [blank], []]).button == added_button
+  expect home_item([[], [blank], [blank], [top]]).button == top.button
+  expect home_item([[], [blank], [blank]]).button == blank.button
+}
+
+test "a symbol with no words is enough to see" {
+  house = Item { button: Button { ..added_button, words: "" }, uses: 0, place: placing.bottom_left }
+  expect home_item([[], [house], []]) == house
+}
