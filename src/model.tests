@@ -13,12 +13,17 @@ pub fn uses_of(cells: [Cell], button: Button) -> Int {
   cells.filter(cell => cell.button == button).sum(cell => Int(cell.uses))
 }
 
+pub fn shows_something(button: Button) -> Bool {
+  (button.words + button.symbol).char_list().any(c => not c.is_space())
+}
+
 pub fn home_button(board: Board) -> Button {
   cells = board.pages.flat_map(cells_of)
   away = board.pages[1..]
   own = cells.map(cell => cell.button).filter(button => {
     is_everywhere = away.all(page => buttons_of(page).has(button))
-    button.action == Action.open(0) and cells.all(other => {
+    is_findable = is_everywhere or shows_something(button)
+    button.action == Action.open(0) and is_findable and cells.all(other => {
       other.button.label() != button.label()
         or other.button.action == Action.open(0)
         or (other.button.action is :say and is_everywhere)

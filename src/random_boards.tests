@@ -105,6 +105,25 @@ pub fn homeward_case(seed: u64, kind: Kind) -> (Board, Grid) {
   (Board { ..board, pages }, grid)
 }
 
+// Returns a random case in which many pages, and sometimes all, have a much used link to home that
+// shows nothing.
+pub fn blank_case(seed: u64, kind: Kind) -> (Board, Grid) {
+  (board, grid) = random_case(seed, kind)
+  var rng = random.new(~seed), pages = List<Page>()
+  blanks = ["", " ", "  ", "\u{3000}"]
+  link = Button { words: blanks[rng.below(4)], symbol: blanks[rng.below(4)], action: :open(0) }
+  for page in board.pages {
+    var cells = copy page.cells
+    if rng.below(4) > 0 {
+      cells[rng.below(cells.size)] = Cell { button: link, uses: 900 }
+    }
+
+    pages.push(Page { ..page, cells })
+  }
+
+  (Board { pins: if rng.below(3) == 0 { board.pins + [link] } else { board.pins }, pages }, grid)
+}
+
 // Returns a board with dozens of pins, and a grid that's sure to fit them: taken in turn, each one
 // meets too few of the earlier ones to find every cell taken.
 pub fn many_pins_case(seed: u64) -> (Board, Grid) {

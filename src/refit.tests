@@ -1,5 +1,5 @@
 import ./model { Habit, Seat, buttons_of, cells_of, habit_of, positions_of, uses_of }
-import ./random_boards { Kind, homeward_case, many_pins_case, random_case }
+import ./random_boards { Kind, blank_case, homeward_case, many_pins_case, random_case }
 import ./samples { sketch_board, sketches_of }
 
 const two_by_two = Grid { rows: 2, columns: 2 }
@@ -256,6 +256,20 @@ test "if one button already leads home from every page, no page is given another
   }
 
   expect fit_board(now, grid) == now
+}
+
+test "every page has a way home that she can see, unless hers is blank on every page" (
+  seed: u64,
+  kind: Kind,
+) {
+  (was, grid) = blank_case(seed, kind)
+  if refusal_of(was, grid) is not none { return }
+  for page in fit_board(was, grid).pages[1..] {
+    expect buttons_of(page).any(button => {
+      is_known = was.pages[1..].all(old_page => buttons_of(old_page).has(button))
+      button.action == :open(home_page) and (model.shows_something(button) or is_known)
+    })
+  }
 }
 
 test "each page has its anchors, and as many of the most used buttons as fit" (
