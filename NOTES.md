@@ -3,7 +3,8 @@
 ## Open questions
 - **Are two pinned "Back" buttons one pin, if they open different pages?** They're taken to be two,
   so they can end up in different cells though they had the same one. They could be kept together.
-- **Should a blank link become the home button?** Any link to home may, even a blank one.
+- **Should a blank link be the home button of a board that has only its home page?** No other page
+  lacks the link, so it isn't passed over, and added pages get a way home that shows nothing.
 
 ## Rules that must always hold
 1. Everything that I could say before, I can still say, with exactly the same words and symbol.
@@ -36,9 +37,11 @@
   There's no limit on a chain's length, or on the presses that a phrase takes.
 - A page's pins are repeated on its added pages, unless with the home button they'd fill over half.
 - The home button is her own link to home that's on the most other pages, and then the most used.
-  A link is passed over if its label opens another page elsewhere, as "Back" may, or if she can also
-  say that label and some page besides home lacks the link. If that leaves none, "🏠 Home page" is
-  added near the bottom left. Her other links to home are ordinary buttons.
+  A link is passed over if its label opens another page elsewhere, as "Back" may. If some page
+  besides home lacks the link, it's also passed over if she can say that label, or if it's blank:
+  its words and symbol are empty, or only spaces of any kind, tabs or line breaks. If that leaves
+  none, "🏠 Home page" is added near the bottom left. Her other links to home are ordinary buttons,
+  or pins if she pinned them.
 - A button that the refit adds or repeats starts with no uses.
 - Copies of one button on a page become one, with all their uses.
 - A page that couldn't be reached is refitted too, and stays out of reach.

@@ -78,7 +78,8 @@ tested, and if it didn't, the program would panic and write nothing.
   does it give up on dozens of pins, if they're not in a tangle.
 - Which button leads home, and which buttons are on each page, so that the most used ones stay. If
   one button already leads home from every page, and no link like it goes elsewhere, no page is
-  given another.
+  given another. Every page has a way home that shows something, unless she already had the same
+  blank one on every page besides home.
 - Nearness. No other arrangement of a page's ordinary buttons moves them less. A pin or the home
   button gets a nearer cell whenever those in its way can move aside for less than it gains. If they
   all meet on one page they have the best arrangement, and otherwise there may be a better one.

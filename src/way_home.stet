@@ -20,12 +20,13 @@ pub fn home_item(pages: [List<Item>]) -> Item {
   }
 
   // A label such as "Back", which opens another page elsewhere, would mislead her. So would one
-  // that she can also say, unless she already has that link on every page.
+  // that she can also say or can't see, unless she already has that link on every page.
   copies = items
     .filter(item => leads_home(item) and not link_labels.has(item.button.label()))
     .group_by(item => item.button)
     .filter((button, _) => {
-      not phrase_labels.has(button.label()) or (page_counts.get(button) else 0) == pages.size - 1
+      is_clear = not button.label().is_blank() and not phrase_labels.has(button.label())
+      is_clear or (page_counts.get(button) else 0) == pages.size - 1
     })
     .values()
 
