@@ -4,6 +4,8 @@ import server/scenarios { CommandResult, check_all_or_nothing, read_file_bytes, 
 import ./samples { sketch_board }
 
 const maya: [u8] = embed "../examples/maya.json"
+const back: [u8] = embed "../test/back.json"
+const back_clash: [u8] = embed "../test/back_clash.json"
 const blank_link: [u8] = embed "../test/blank_link.json"
 
 // Runs a test's commands on a machine that has the example's description, and its board in `old`.
@@ -109,6 +111,45 @@ fn pack_and_refit(description: [u8], grid: Str) -> CommandResult {
   scenarios.write_file("board.json", description)
   expect run_command("pack board.json packed") == CommandResult {}
   run_command("refit packed new --grid {grid}")
+}
+
+test "a pinned Back has one position, wherever it leads" with scenarios {
+  with_tool(() => {
+    expect pack_and_refit(back, "1x3") == CommandResult {
+      stdout: """
+        Phrase  Uses  Before  After  Change
+        water     40       3      3
+        hello     12       1      1
+
+        Pages: 3 before, 3 after.
+        Average presses, weighted by use: 2.54 before, 2.54 after.
+
+        """,
+    }
+
+    expect run_command("show new") == CommandResult {
+      stdout: """
+        Home (1x3)
+        [Food]  .  hello
+
+        Food (1x3)
+        [Back]*  [Drinks]  [Home]
+
+        Drinks (1x3)
+        [Back]*  water*  [Home]
+
+        """,
+    }
+  })
+}
+
+test "a pinned Back that can't have one position is refused" with scenarios {
+  with_tool(() => {
+    expect pack_and_refit(back_clash, "1x3") == failure(1, """
+      the pins and the home button can't each keep one position on a 1x3 grid. Unpin a button, or choose a grid with more cells.
+      """)
+    expect read_file_bytes("new") is none
+  })
 }
 
 test "a blank link isn't the way home, and only the report cuts a long phrase" with scenarios {

@@ -113,6 +113,85 @@ test "copies on one page become one button, if the file can hold their count" {
   expect fitted(["a:4294967295 a:1"], two_by_two) fails :too_many_uses("a")
 }
 
+// ## Pinned links that look alike
+
+const one_by_four = Grid { rows: 1, columns: 4 }
+
+test "look-alike pins aim for the page where they're used most, or on a tie the earlier" {
+  pins = "back>1 back>2"
+  expect fitted(["hi", ". back>2:3 . .", ". . . back>1:4"], one_by_four, pins)[1..]
+    == ["B: Home_page>0 . . back>2:3", "C: Home_page>0 . . back>1:4"]
+  expect fitted(["hi", ". back>2:3 . .", ". . . back>1:3"], one_by_four, pins)[1..]
+    == ["B: Home_page>0 back>2:3 . .", "C: Home_page>0 back>1:3 . ."]
+}
+
+test "look-alike pins count with all their uses" {
+  sketches = ["hi", ". . . . . . back>2:4 yes:6", ". . . . . . . back>1:5"]
+  expect fitted(sketches, one_by_four, pins: "back>1 back>2 yes")[1..]
+    == ["B: Home_page>0 . yes:6 back>2:4", "C: Home_page>0 . . back>1:5"]
+}
+
+test "look-alike pins have the same position on added pages" {
+  sketches = ["hi", ". . . back>0:9", "back>1:1 a:4 b:3 c:2"]
+  expect fitted(sketches, one_by_four, pins: "back>0 back>1")[2..]
+    == ["C: Home_page>0 a:4 C_2>3 back>1:1", "C 2: Home_page>0 b:3 c:2 back>1"]
+}
+
+test "if a page has two look-alike pins, they're all separate" {
+  sketches = [". go>1 go>2 .", ". . . go>3", ". go>4 . .", ".", "."]
+  expect fitted(sketches, one_by_four, pins: "go>1 go>2 go>3 go>4")[..3]
+    == ["A: . go>1 go>2 .", "B: Home_page>0 . . go>3", "C: Home_page>0 go>4 . ."]
+}
+
+test "a second copy, a phrase or an unpinned link neither joins them nor parts them" {
+  sketches = ["hi", ". go>2:1 go>2:2 .", ". go>0 go go>1:9"]
+  expect fitted(sketches, one_by_four, pins: "go go>1 go>2")[1..]
+    == ["B: Home_page>0 . . go>2:3", "C: Home_page>0 go>0 go go>1:9"]
+}
+
+// Returns the board with the symbol and words of the added home button in place of each "go".
+fn dressed_as_home(board: Board) -> Board {
+  Board {
+    pins: board.pins.map(as_home),
+    pages: board.pages.map(page => Page {
+      ..page,
+      cells: page.cells.map(slot => slot.map(cell => Cell {
+        ..cell,
+        button: as_home(cell.button),
+      })),
+    }),
+  }
+}
+
+fn as_home(button: Button) -> Button {
+  if button.words == "go" { Button { ..button, words: "Home page", symbol: "🏠" } } else { button }
+}
+
+test "look-alike pins are separate if one is the home button, and another's page is given it" {
+  was = dressed_as_home(sketch_board(["hi", "go>0 . . .", ". . . go>1"], pins: "go>0 go>1"))
+  expect sketches_of(fit_board(was, one_by_four))[1..]
+    == ["B: Home_page>0 . . .", "C: Home_page>0 . . Home_page>1"]
+}
+
+test "the home button is one pin with a link that only the home page has" {
+  sketches = ["a:4 b:3 c:2 d:1 go>1:9", "go>0 . . ."]
+  was = dressed_as_home(sketch_board(sketches, pins: "go>0 go>1"))
+  expect sketches_of(fit_board(was, one_by_four))
+    == ["A: a:4 b:3 A_2>2 Home_page>1:9", "B: . . . Home_page>0", "A 2: . c:2 d:1 Home_page>0"]
+}
+
+test "links with other symbols don't look alike, even if their labels read the same" {
+  var was = sketch_board(["hi", ". a . .", ". . . b"])
+  was.pins = [
+    Button { words: "back", symbol: "x", action: :open(2) },
+    Button { words: "x back", symbol: "", action: :open(1) },
+  ]
+  was.pages[1].cells[1] = Cell { button: was.pins[0], uses: 0 }
+  was.pages[2].cells[3] = Cell { button: was.pins[1], uses: 0 }
+  expect sketches_of(fit_board(was, one_by_four))[1..]
+    == ["B: Home_page>0 back>2 . .", "C: Home_page>0 . . x_back>1"]
+}
+
 // ## Random boards
 // `fit_board` checks its own promises, so these tests look at what that check leaves out.
 
