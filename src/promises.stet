@@ -1,13 +1,15 @@
 // What every refit promises her, and the check that decides whether a new board keeps it. The check
-// shares no code with the layout, which is free to change.
+// shares no unproved code with the layout, which is free to change.
 import ./board { Action, Board, Button, Grid, Page, home_page }
 import ./chains { keeps_buttons }
+import ./looks { Look, are_alike, is_doubled, look_of }
 import ./presses { can_say, has_button, has_link }
 
 pub table Promise | description: Str {
   grid            | "every page has the new grid"
   phrases         | "every phrase stays within reach"
   pins            | "every pinned button stays on its pages, in one position"
+  alike_pins      | "pinned links that look alike have one position"
   home            | "every page has a way home"
   home_button     | "the home button has one position on every page"
   new_phrases     | "she can say nothing that she couldn't before"
@@ -48,6 +50,17 @@ pub spec fn has_steady_pins(board: Board) -> Bool {
   }
 }
 
+// So are pinned links that look alike, wherever they lead, unless a page has two of them.
+pub spec fn has_steady_looks(board: Board) -> Bool {
+  every one: Button, other: Button, here: Size, there: Size {
+    if are_alike(board, one, other)
+        and is_ever_at(board.pages, one, here)
+        and is_ever_at(board.pages, other, there) {
+      here == there or is_doubled(board, look_of(one))
+    }
+  }
+}
+
 pub spec fn is_ever_at(pages: [Page], button: Button, position: Size) -> Bool {
   any page in pages { is_at(page, button, position) }
 }
@@ -82,6 +95,7 @@ pub spec fn keeps_promises(was: Board, now: Board, grid: Grid) -> Bool {
     and keeps_phrases(was, now)
     and keeps_pins(was, now)
     and has_steady_pins(now)
+    and has_steady_looks(now)
     and has_ways_home(now)
     and has_steady_home(now)
     and adds_no_phrases(was, now)
@@ -94,7 +108,9 @@ pub fn first_broken(was: Board, now: Board, grid: Grid) -> Promise? {
 
   if not now.pages.all(page => page.grid == grid) { return :grid }
   if broken_by_phrases(was, now) is some(promise) { return promise }
-  if not check_pins_kept(was, now) or not check_pins_steady(now) { return :pins }
+  if not check_pins_kept(was, now) { return :pins }
+  positions = steady_positions(now) else return :pins
+  if not check_looks_steady(now, positions) { return :alike_pins }
   if not check_ways_home(now) { return :home }
   if not check_home_steady(now) { return :home_button }
   if not chains.check_buttons_kept(was, now) { return :buttons }
@@ -136,8 +152,17 @@ fn check_page_pins(was: Page, now: Page, pins: Set<Button>) -> Bool {
   true
 }
 
-fn check_pins_steady(board: Board) -> Bool {
-  claim if result { has_steady_pins(board) }
+spec fn locates_pins(positions: Map<Button, Size>, board: Board) -> Bool {
+  every pin: Button, position: Size {
+    if board.pins.has(pin) and is_ever_at(board.pages, pin, position) {
+      positions.get(pin) == position
+    }
+  }
+}
+
+// Returns each pin's position, or none if a pin has more than one.
+fn steady_positions(board: Board) -> Map<Button, Size>? {
+  claim if result is some(positions) { has_steady_pins(board) and locates_pins(positions, board) }
 
   pins = Set.of(board.pins)
   var positions = Map<Button, Size>()
@@ -148,10 +173,10 @@ fn check_pins_steady(board: Board) -> Bool {
       }
     }
 
-    if not record_pins(edit positions, page, pins) { return false }
+    if not record_pins(edit positions, page, pins) { return none }
   }
 
-  true
+  positions
 }
 
 // Records where the page's pins are. Returns false if one of them has been seen somewhere else.
@@ -171,6 +196,27 @@ fn record_pins(edit positions: Map<Button, Size>, page: Page, pins: Set<Button>)
     if slot is some(cell) and pins.has(cell.button) {
       if positions.get_or_insert(cell.button, position) != position { return false }
     }
+  }
+
+  true
+}
+
+fn check_looks_steady(board: Board, positions: Map<Button, Size>) -> Bool {
+  proved require locates_pins(positions, board)
+  claim if result { has_steady_looks(board) }
+
+  doubled = looks.doubled_looks(board)
+  var by_look = Map<Look, Size>()
+  for pin, position in positions {
+    invariant every done, at in positions {
+      _rest.has(done)
+        or done.action is :say
+        or doubled.has(look_of(done))
+        or by_look.get(look_of(done)) == at
+    }
+
+    if pin.action is :say or doubled.has(look_of(pin)) { continue }
+    if by_look.get_or_insert(look_of(pin), position) != position { return false }
   }
 
   true

@@ -34,6 +34,18 @@ test "a pin that wanders, leaves a page or is unpinned is caught" {
   expect broken_by(["hi yes b>1", "tea yes a>0"], pins: "") == :pins
 }
 
+test "pinned links that look alike and part ways are caught, unless a page has two" {
+  pins = "go>1 go>2 go"
+  together = sketch_board(["go>1 . .", "go>2 . a>0", ". go a>0"], pins)
+  expect first_broken(together, together, grid) is none
+  apart = sketch_board(["go>1 . .", ". go>2 a>0", ". . a>0"], pins)
+  expect first_broken(apart, apart, grid) == :alike_pins
+  doubled = sketch_board(["go>1 . .", ". go>2 a>0", "go>1 go>2 a>0"], pins)
+  expect first_broken(doubled, doubled, grid) is none
+  unpinned = Board { ..apart, pins: apart.pins[..1] }
+  expect first_broken(unpinned, unpinned, grid) is none
+}
+
 test "a page with no way home is caught" {
   expect broken_by(["hi yes b>1", "tea yes ."]) == :home
   expect broken_by(["hi yes b>1", "c>2 yes a>0", "tea . b>1"]) == :home
