@@ -40,6 +40,22 @@ pub fn home_button(board: Board) -> Button {
   best else Button { words: "Home page", symbol: "🏠", action: :open(0) }
 }
 
+// Returns the button, or if it's one pin with other links, the same one of them for each.
+pub fn pin_of(board: Board, button: Button) -> Button {
+  if button.action is :say or not board.pins.has(button) { return button }
+  alike = board.pins.filter(pin => {
+    pin.action is :open(_) and pin.words == button.words and pin.symbol == button.symbol
+  })
+
+  home = home_button(board)
+  for index, page in board.pages {
+    there = alike.filter(pin => buttons_of(page).has(pin) or (index > 0 and pin == home))
+    if Set.of(there).size > 1 { return button }
+  }
+
+  alike[0]
+}
+
 // What one old page needs. The anchors are its pins and the home button, and the rest are loose.
 pub data Needs { anchors: List<Button>, loose: List<Button>, added_anchors: List<Button> }
 
@@ -69,8 +85,10 @@ pub fn needs_of(board: Board, grid: Grid) -> List<Needs> {
 pub fn Needs.fewest_cells(self) -> Int { @anchors.size + min(@loose.size, 1) }
 
 // Returns true if each anchor can have one position, with no two alike on any old or added page.
-pub fn can_anchor(needs: [Needs], grid: Grid) -> Bool {
-  pages = needs.flat_map(each => [each.anchors, each.added_anchors])
+pub fn can_anchor(board: Board, grid: Grid) -> Bool {
+  pages = needs_of(board, grid)
+    .flat_map(each => [each.anchors, each.added_anchors])
+    .map(anchors => anchors.map(anchor => pin_of(board, anchor)))
   can_finish(pages, Set.of(pages.flat_map(anchors => anchors)).keys(), grid, [])
 }
 

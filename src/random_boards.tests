@@ -1,10 +1,10 @@
 // Random boards for the tests.
 import random
-import ./board { Board, Button, Cell, Grid, Page, Side }
+import ./board { Action, Board, Button, Cell, Grid, Page, Side }
 
 // A roomy board has large pages and a few pins. A tangled one has many small pages that are mostly
-// pins, and gets a grid that they may only just fit.
-pub type Kind = roomy | tangled
+// pins, and gets a grid that they may only just fit. A linked one is full of links that look alike.
+pub type Kind = roomy | tangled | linked
 
 // Returns a board, and a grid to refit it to.
 pub fn random_case(seed: u64, kind: Kind) -> (Board, Grid) {
@@ -12,6 +12,7 @@ pub fn random_case(seed: u64, kind: Kind) -> (Board, Grid) {
   match kind {
     :roomy => (roomy_board(edit rng), Grid { rows: 1 + rng.below(4), columns: 3 + rng.below(2) })
     :tangled => (tangled_board(edit rng), small_grids[rng.below(small_grids.size)])
+    :linked => (linked_board(edit rng), small_grids[rng.below(small_grids.size)])
   }
 }
 
@@ -80,6 +81,34 @@ fn tangled_board(edit rng: random.Rng) -> Board {
   }
 
   Board { pins: pins + others[..rng.below(2)], pages }
+}
+
+// Most of its links are pinned, some look like the added home button, and a few pages have two
+// alike.
+fn linked_board(edit rng: random.Rng) -> Board {
+  page_count = 2 + rng.below(4)
+  labels = [("", "back"), ("", "x back"), ("x", "back"), ("", "next"), ("🏠", "Home page")]
+  var pages = List<Page>(), pins = List<Button>()
+  for index in 0..page_count {
+    grid = Grid { rows: 1 + rng.below(2), columns: 3 + rng.below(2) }
+    var cells = List<Cell?>()
+    for position in 0..grid.size() {
+      var button = Button { words: "w{rng.below(9)}", symbol: "", action: :say }
+      if position < 1 + rng.below(3) {
+        (symbol, words) = labels[rng.below(labels.size)]
+        action: Action = if rng.below(6) == 0 { :say } else { :open(rng.below(page_count)) }
+        button = Button { words, symbol, action }
+        if rng.below(5) > 0 { pins.push(button) }
+      }
+
+      cells.push(Cell { button, uses: u32(rng.below(4).pow(2)) })
+    }
+
+    rng.shuffle(edit cells)
+    pages.push(Page { name: "P{index}", grid, cells })
+  }
+
+  Board { pins, pages }
 }
 
 // Returns a random case in which every page but home has one link to home, whose label no other

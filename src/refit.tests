@@ -1,6 +1,6 @@
-import ./model { Habit, Seat, buttons_of, cells_of, habit_of, positions_of, uses_of }
+import ./model { Habit, Seat, buttons_of, cells_of, habit_of, pin_of, positions_of, uses_of }
 import ./random_boards { Kind, blank_case, homeward_case, many_pins_case, random_case }
-import ./samples { sketch_board, sketches_of }
+import ./samples { sketch_board, sketches_of, with_buttons }
 
 const two_by_two = Grid { rows: 2, columns: 2 }
 const two_by_three = Grid { rows: 2, columns: 3 }
@@ -149,33 +149,20 @@ test "a second copy, a phrase or an unpinned link neither joins them nor parts t
     == ["B: Home_page>0 . . go>2:3", "C: Home_page>0 go>0 go go>1:9"]
 }
 
-// Returns the board with the symbol and words of the added home button in place of each "go".
-fn dressed_as_home(board: Board) -> Board {
-  Board {
-    pins: board.pins.map(as_home),
-    pages: board.pages.map(page => Page {
-      ..page,
-      cells: page.cells.map(slot => slot.map(cell => Cell {
-        ..cell,
-        button: as_home(cell.button),
-      })),
-    }),
-  }
-}
-
+// Gives "go" the symbol and words of the added home button.
 fn as_home(button: Button) -> Button {
   if button.words == "go" { Button { ..button, words: "Home page", symbol: "🏠" } } else { button }
 }
 
 test "look-alike pins are separate if one is the home button, and another's page is given it" {
-  was = dressed_as_home(sketch_board(["hi", "go>0 . . .", ". . . go>1"], pins: "go>0 go>1"))
+  was = with_buttons(sketch_board(["hi", "go>0 . . .", ". . . go>1"], pins: "go>0 go>1"), as_home)
   expect sketches_of(fit_board(was, one_by_four))[1..]
     == ["B: Home_page>0 . . .", "C: Home_page>0 . . Home_page>1"]
 }
 
 test "the home button is one pin with a link that only the home page has" {
   sketches = ["a:4 b:3 c:2 d:1 go>1:9", "go>0 . . ."]
-  was = dressed_as_home(sketch_board(sketches, pins: "go>0 go>1"))
+  was = with_buttons(sketch_board(sketches, pins: "go>0 go>1"), as_home)
   expect sketches_of(fit_board(was, one_by_four))
     == ["A: a:4 b:3 A_2>2 Home_page>1:9", "B: . . . Home_page>0", "A 2: . c:2 d:1 Home_page>0"]
 }
@@ -204,7 +191,7 @@ fn refusal_of(was: Board, grid: Grid) -> Refusal? {
     return crowded
   }
 
-  if not model.can_anchor(needs, grid) {
+  if not model.can_anchor(was, grid) {
     expect fit_board(was, grid) fails :pins_clash
     return :pins_clash
   }
@@ -322,6 +309,31 @@ test "her home button has one position, and is on every page but home" (seed: u6
   expect now.pages[1..].all(page => positions_of(page, home).size == 1)
 }
 
+test "pinned links that look alike are in one place on every page, unless a page has two" (
+  seed: u64,
+) {
+  (was, now) = random_refit(seed, :linked) else return
+  links = Set.of(was.pins.filter(pin => pin.action is :open(_))).keys()
+  for _, alike in links.group_by(link => (link.words, link.symbol)) {
+    places = now.pages.map(page => alike.flat_map(link => positions_of(page, link)))
+    expect places.any(each => each.size > 1) or Set.of(places.flat_map(each => each)).size <= 1
+  }
+}
+
+test "the linked boards often join pins, keep them separate, and clash" {
+  var joined = 0, separate = 0, clashes = 0
+  for seed in 0..500 {
+    (was, grid) = random_case(u64(seed), :linked)
+    links = Set.of(was.pins.filter(pin => pin.action is :open(_))).keys()
+    pins = Set.of(links.map(link => pin_of(was, link)))
+    joined += Int(pins.size < links.size)
+    separate += Int(pins.size > Set.of(links.map(link => (link.words, link.symbol))).size)
+    clashes += Int(refusal_of(was, grid) == :pins_clash)
+  }
+
+  expect joined >= 100 and separate >= 50 and clashes >= 10
+}
+
 test "if one button already leads home from every page, no page is given another" (
   seed: u64,
   kind: Kind,
@@ -363,6 +375,13 @@ test "each page has its anchors, and as many of the most used buttons as fit" (
     pages = chain(was, now, index)
     for step, page in pages {
       var expected = if step == 0 { copy needs.anchors } else { copy needs.added_anchors }
+
+      // A link that's one pin with the home button leaves its cell to it.
+      home = model.home_button(was)
+      if step > 0 {
+        expected.retain(each => each == home or pin_of(was, each) != pin_of(was, home))
+      }
+
       room = grid.size() - expected.size
       if pages.get(step + 1) is some(next) {
         expect waiting.size > room
@@ -436,10 +455,16 @@ fn anchor_habit(was: Board, anchor: Button) -> Habit {
   habit_of(was.pages, anchor) else Habit { place: model.Place { x: 0, y: 960 }, uses: 0 }
 }
 
-fn anchors_on(was: Board, now: Board) -> List<Button> {
+// Returns both boards with the links of each pin made into one button, and then their anchors.
+fn anchored(was: Board, now: Board) -> (Board, Board, List<Button>) {
   home = model.home_button(was)
-  Set.of(now.pages.flat_map(buttons_of).filter(button => button == home or was.pins.has(button)))
-    .keys()
+  anchors = now.pages.flat_map(buttons_of).filter(button => button == home or was.pins.has(button))
+  pins = Map.of(Set.of(anchors).keys(), anchor => (anchor, pin_of(was, anchor)))
+  (
+    with_buttons(was, button => pins.get(button) else button),
+    with_buttons(now, button => pins.get(button) else button),
+    Set.of(pins.values()).keys(),
+  )
 }
 
 fn position_on(pages: [Page], anchor: Button) -> Int {
@@ -450,9 +475,9 @@ test "an anchor is kept from a nearer cell only by another anchor on its pages" 
   seed: u64,
   kind: Kind,
 ) {
-  (was, now) = random_refit(seed, kind) else return
+  (before, after) = random_refit(seed, kind) else return
+  (was, now, anchors) = anchored(before, after)
   grid = now.pages[0].grid
-  anchors = anchors_on(was, now)
   for anchor in anchors {
     habit = anchor_habit(was, anchor)
     pages = now.pages.filter(page => buttons_of(page).has(anchor))
@@ -466,9 +491,9 @@ test "an anchor is kept from a nearer cell only by another anchor on its pages" 
 
 // Expects that the anchors would move no less in all if one of them took a nearer cell, and those
 // in its way went to any cells that were then free on their pages.
-fn expect_no_better_move(was: Board, now: Board) {
+fn expect_no_better_move(before: Board, after: Board) {
+  (was, now, anchors) = anchored(before, after)
   grid = now.pages[0].grid
-  anchors = anchors_on(was, now)
   habits = Map.of(anchors, anchor => (anchor, anchor_habit(was, anchor)))
   positions = Map.of(anchors, anchor => (anchor, position_on(now.pages, anchor)))
   most_uses = habits.values().map(habit => habit.uses).max() else return
@@ -514,8 +539,8 @@ test "if the anchors all meet on a page, no other arrangement moves them less" (
   seed: u64,
   kind: Kind,
 ) {
-  (was, now) = random_refit(seed, kind) else return
-  anchors = anchors_on(was, now)
+  (before, after) = random_refit(seed, kind) else return
+  (was, now, anchors) = anchored(before, after)
   page =
     now.pages.first_where(each => anchors.all(anchor => buttons_of(each).has(anchor))) else return
   var seats = List<Seat>()

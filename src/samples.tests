@@ -31,6 +31,16 @@ pub fn sketch_board(sketches: [Str], pins: Str = "") -> Board {
   Board { pins: pins.words().map(word => sketch_button(word)), pages }
 }
 
+// Returns the board with each button changed, on its pages and among its pins.
+pub fn with_buttons(board: Board, change: fn(Button) -> Button) -> Board {
+  pages = board.pages.map(page => {
+    cells = page.cells.map(slot => slot.map(cell => Cell { ..cell, button: change(cell.button) }))
+    Page { ..page, cells }
+  })
+
+  Board { pins: board.pins.map(change), pages }
+}
+
 // Writes each page as its name and its sketch.
 pub fn sketches_of(board: Board) -> List<Text> {
   board.pages.map(page => {
