@@ -1,14 +1,17 @@
 # Notes
 
 ## Open questions
-- **Are two pinned "Back" buttons one pin, if they open different pages?** They're taken to be two,
-  so they can end up in different cells though they had the same one. They could be kept together.
+- **Does the home button count when a page has two links that look alike?** Say that she has pinned
+  "🏠 Home page", which is the home button, and a link like it that opens another page. That link's
+  page is given the home button too, so they stay separate pins, and the refit isn't refused. If
+  only the home page has that link they're one pin, and its added pages have just the home button.
 - **Should a blank link be the home button of a board that has only its home page?** No other page
   lacks the link, so it isn't passed over, and added pages get a way home that shows nothing.
 
 ## Rules that must always hold
 1. Everything that I could say before, I can still say, with exactly the same words and symbol.
-2. A button that I pinned stays on its pages, and is in the same place on every one.
+2. A button that I pinned stays on its pages, and is in the same place on every one. A "Back" that
+   I pinned is in the same place on every page, wherever it leads, unless one page has two.
 3. From any page, one press takes me home, on the same button in the same place.
 4. The buttons that I use most stay on their page, near where they were.
 5. The presses that I'm shown for a phrase are the fewest that it really takes from home.
@@ -30,6 +33,7 @@
   new page's other buttons, counts 2,001 times as much as an unused one, and the rest in proportion.
 - A button with several copies on a page aims for the most used one. A pin or the home button aims
   for its place on the page where it's used most. A tie goes to the earlier.
+- Look-alike links that are one pin count with all their uses, and aim for their place as one button.
 - Links compete with phrases by their own counts of use. A tie goes to the earlier in reading order.
 - A page's added pages form a chain, named "Food 2", "Food 3" and so on, skipping any name that
   a page has, or whose link would look like one of her buttons. The link to the next has "⏩" and

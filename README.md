@@ -30,6 +30,12 @@ characters, to at most 39 and "…". It still has its own line, and the file and
     🍵 tea     🍕 pizza     🍞 toast      🆘 help*
     [🏠 Home]  ✋ I'm full  🍫 chocolate  [⏩ Food 2]
 
+Pinned links with the same words and symbol are one pin, with one position on every page. So a
+pinned "Back" stays in its place, though each copy opens its own page and keeps its own count of
+uses. A phrase, or a link that isn't pinned, never joins them. There's one limit: if some page has
+two such links that open different pages, all links with those words and that symbol stay separate
+pins, and may get different positions.
+
 `pack` makes a board from JSON like [the example](examples/maya.json), whose first page is home.
 [FORMAT.md](FORMAT.md) describes the binary file, and [NOTES.md](NOTES.md) has the layout's rules.
 
@@ -52,7 +58,7 @@ tested, and if it didn't, the program would panic and write nothing.
   with the same counts of use. A link still opens the same page. The only new buttons are unused
   links to home or to the chain's added pages.
 - Each pinned button is still pinned, is still on its pages, and has one position on all of them.
-  Links that look alike but open different pages are different buttons.
+  Pinned links with the same words and symbol share one position, unless a new page has two of them.
 - Every page but home has a button that opens the home page. It's the same button on all of them,
   and has one position.
 - Every page has the new grid.
@@ -69,9 +75,11 @@ tested, and if it didn't, the program would panic and write nothing.
 - A file is read as a board only if its signature and its checksum are right.
 - The only way that the program writes a file is by a call that refuses a name that's in use.
 - If a refit is refused, the reason is true: the page does need that many cells, the pins and the
-  home button can't each have one position, or the copies do have too many uses. That's for the home
-  button that was chosen, and choosing it is only tested. The search for pins' positions may also
-  give up, even on a board that would fit, and nothing is proved about when it does.
+  home button can't each have one position, with look-alike links as one pin, or the copies do have
+  too many uses. That's for the home button that was chosen, and choosing it is only tested. A clash
+  counts it as on the home page whenever that page has a button that could move to an added one. The
+  search for pins' positions may also give up, even on a board that would fit, and nothing is proved
+  about when it does.
 
 **Tested against a plain model of NOTES.md,** on random boards:
 - A refit succeeds unless it has one of those reasons, and doesn't give up on small boards. Nor

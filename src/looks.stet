@@ -1,6 +1,6 @@
 // Pinned links that look alike, such as a "Back" on each page, are one button to her, wherever they
 // lead. So they're one pin, unless some page has two of them.
-import ./board { Board, Button, Page }
+import ./board { Board, Button, Page, home_page }
 import ./presses { has_button }
 
 // All that she can see of a button.
@@ -34,7 +34,71 @@ spec fn has_two(board: Board, page: Page, look: Look) -> Bool {
   }
 }
 
-pub fn pinned_links(board: Board) -> Set<Button> {
+// The two must have one position, if `home` is the home button.
+pub spec fn are_one_pin(board: Board, home: Button, one: Button, other: Button) -> Bool {
+  one == other
+    or (are_alike(board, one, other)
+      and not is_doubled(board, look_of(one))
+      and not (look_of(one) == look_of(home) and will_meet_its_like(board, home)))
+}
+
+// The home button goes on every page but home, so a page that has a link like it will have two.
+spec fn will_meet_its_like(board: Board, home: Button) -> Bool {
+  any index, page in board.pages {
+    index != home_page and any link: Button {
+      has_button(page, link) and are_alike(board, link, home) and link != home
+    }
+  }
+}
+
+// For each pin that's made of links, one of them stands in for all while positions are chosen.
+pub data StandIns { links: Set<Button>, by_look: Map<Look, Button> }
+
+pub fn StandIns.of(self, button: Button) -> Button {
+  if @links.has(button) { @by_look.get(look_of(button)) else button } else { button }
+}
+
+pub spec fn are_stand_ins(stand_ins: StandIns, board: Board, home: Button) -> Bool {
+  (every button: Button { are_one_pin(board, home, button, stand_ins.of(button)) })
+    and every one: Button, other: Button {
+      if are_one_pin(board, home, one, other) { stand_ins.of(one) == stand_ins.of(other) }
+    }
+}
+
+pub fn stand_ins(board: Board, home: Button) -> StandIns {
+  claim are_stand_ins(result, board, home)
+
+  links = pinned_links(board)
+  var separate = doubled_looks(board)
+  if meets_its_like(board, home, links) { separate.add(look_of(home)) }
+
+  var by_look = Map<Look, Button>()
+  for link in links {
+    invariant every look, chosen in by_look {
+      links.has(chosen) and look_of(chosen) == look and not separate.has(look)
+    }
+
+    invariant every done in links {
+      _rest.has(done) or separate.has(look_of(done)) or by_look.has(look_of(done))
+    }
+
+    if not separate.has(look_of(link)) { by_look[look_of(link)] = link }
+  }
+
+  StandIns { links, by_look }
+}
+
+fn meets_its_like(board: Board, home: Button, links: Set<Button>) -> Bool {
+  proved require every button: Button { links.has(button) == is_pinned_link(board, button) }
+  claim result == will_meet_its_like(board, home)
+
+  links.has(home) and any index, page in board.pages {
+    index != home_page
+      and links_on(page, links).any(link => link != home and look_of(link) == look_of(home))
+  }
+}
+
+fn pinned_links(board: Board) -> Set<Button> {
   claim every button: Button { result.has(button) == is_pinned_link(board, button) }
 
   Set.of(board.pins.filter(pin => pin.action is :open(_)))

@@ -83,25 +83,27 @@ fn tangled_board(edit rng: random.Rng) -> Board {
   Board { pins: pins + others[..rng.below(2)], pages }
 }
 
-// Most of its links are pinned, some look like the added home button, and a few pages have two
-// alike.
+// Its links are mostly pinned, some look like the added home button, and some pages have two alike.
+// A bare one has only pins, so that they can clash before any page is crowded.
 fn linked_board(edit rng: random.Rng) -> Board {
-  page_count = 2 + rng.below(4)
+  is_bare = rng.below(3) == 0
+  page_count = 2 + rng.below(if is_bare { 10 } else { 4 })
   labels = [("", "back"), ("", "x back"), ("x", "back"), ("", "next"), ("🏠", "Home page")]
   var pages = List<Page>(), pins = List<Button>()
   for index in 0..page_count {
     grid = Grid { rows: 1 + rng.below(2), columns: 3 + rng.below(2) }
-    var cells = List<Cell?>()
-    for position in 0..grid.size() {
+    var cells = List<Cell?>.filled(grid.size(), none)
+    link_count = if is_bare { 2 } else { rng.below(4) }
+    for position in 0..if is_bare { link_count } else { grid.size() } {
       var button = Button { words: "w{rng.below(9)}", symbol: "", action: :say }
-      if position < 1 + rng.below(3) {
+      if position < link_count {
         (symbol, words) = labels[rng.below(labels.size)]
         action: Action = if rng.below(6) == 0 { :say } else { :open(rng.below(page_count)) }
         button = Button { words, symbol, action }
-        if rng.below(5) > 0 { pins.push(button) }
+        if is_bare or rng.below(5) > 0 { pins.push(button) }
       }
 
-      cells.push(Cell { button, uses: u32(rng.below(4).pow(2)) })
+      cells[position] = Cell { button, uses: u32(rng.below(4).pow(2)) }
     }
 
     rng.shuffle(edit cells)

@@ -4,6 +4,7 @@ part proofs/refit
 
 import ./anchors
 import ./board { Board, Button, Cell, Grid, Page, home_page }
+import ./looks { StandIns }
 import ./placing { Item }
 import ./presses { has_button }
 import ./promises
@@ -54,13 +55,17 @@ fn lay_out(board: Board, grid: NewGrid) -> Board {
     contents.push(sort_out(board, index, items[index], pins, home, grid))
   }
 
-  anchors_by_page = contents.flat_map(each => anchors_that_meet(each))
+  stand_ins = looks.stand_ins(board, home.button)
+  meetings = contents.flat_map(each => anchors_that_meet(each))
+  anchors_by_page = meetings.map(met => as_stand_ins(met, stand_ins))
   prove every trial: Map<Button, Size> {
     if refusals.suits(trial, board, home.button, grid) {
       anchors.separates(trial, anchors_by_page, grid)
     }
   } by {
-    suiting_separates(trial, board, home.button, grid, contents, anchors_by_page)
+    suiting_separates(
+      trial, board, home.button, grid, contents, meetings, stand_ins, anchors_by_page,
+    )
   }
 
   positions = anchors.choose_positions(anchors_by_page, grid) catch e {
@@ -70,7 +75,8 @@ fn lay_out(board: Board, grid: NewGrid) -> Board {
   var names = PageNames { used: names_in_use(board) }
   var kept = List<Page>(), added = List<Page>()
   for each in contents {
-    var pages = fit_page(each, grid, positions, board.pages.size + added.size, edit names)
+    first_added = board.pages.size + added.size
+    var pages = fit_page(each, grid, positions, stand_ins, first_added, edit names)
     added.append(pages.split_off(1))
     kept.append(pages)
   }
@@ -122,8 +128,13 @@ fn anchors_that_meet(contents: Contents) -> List<List<Item>> {
   [contents.fixed, contents.repeated]
 }
 
+fn as_stand_ins(items: [Item], stand_ins: StandIns) -> List<Item> {
+  items.map(item => Item { ..item, button: stand_ins.of(item.button) })
+}
+
 // Her pins follow her onto the added pages, unless they'd crowd out the buttons that moved there.
-// The counts of use stay with the originals.
+// The counts of use stay with the originals. The home button comes last, so that it takes the cell
+// of any link that's one pin with it.
 fn repeated_anchors(fixed: [Item], home: Item, grid: Grid) -> List<Item> {
   pins = fixed.filter(item => item.button != home.button).map(item => Item { ..item, uses: 0 })
   if 2 * (pins.size + 1) <= grid.size() { pins + [home] } else { [home] }
@@ -135,6 +146,7 @@ fn fit_page(
   contents: Contents,
   grid: NewGrid,
   positions: Map<Button, Size>,
+  stand_ins: StandIns,
   first_added: Size,
   edit names: PageNames,
 ) -> List<Page> {
@@ -151,7 +163,7 @@ fn fit_page(
 
     var cells = List<Cell?>.filled(grid.size(), none)
     anchored = if pages.is_empty() { contents.fixed[..] } else { contents.repeated[..] }
-    for item in anchored { cells[positions[item.button]] = to_cell(item) }
+    for item in anchored { cells[positions[stand_ins.of(item.button)]] = to_cell(item) }
 
     var free = grid.positions().filter(position => cells[position] is none)
     if waiting.size <= free.size {

@@ -322,7 +322,7 @@ test "pinned links that look alike are in one place on every page, unless a page
 
 test "the linked boards often join pins, keep them separate, and clash" {
   var joined = 0, separate = 0, clashes = 0
-  for seed in 0..500 {
+  for seed in 0..1000 {
     (was, grid) = random_case(u64(seed), :linked)
     links = Set.of(was.pins.filter(pin => pin.action is :open(_))).keys()
     pins = Set.of(links.map(link => pin_of(was, link)))

@@ -1,5 +1,6 @@
 // The reasons for refusing a refit, and what each one says about the board.
 import ./board { Board, Button, Grid, home_page }
+import ./looks { are_one_pin }
 import ./presses { has_button }
 import ./usage { uses_on }
 
@@ -50,17 +51,22 @@ pub spec fn needs_cells(board: Board, home: Button, index: Int, needed: Int) -> 
   }
 }
 
-// On each page, the pins and the home button have different positions on the grid.
+// The links of one pin share a position. On each page, the pins and the home button have different
+// positions on the grid.
 pub spec fn suits(positions: Map<Button, Size>, board: Board, home: Button, grid: Grid) -> Bool {
-  every index: Size, one: Button {
-    if holds_position(board, home, index, one) {
-      positions.get(one) is some(position) and position < grid.size() and every other: Button {
-        if other != one and holds_position(board, home, index, other) {
-          positions.get(other) != position
+  (every one: Button, other: Button {
+    if are_one_pin(board, home, one, other) { positions.get(one) == positions.get(other) }
+  })
+    and every index: Size, one: Button {
+      if holds_position(board, home, index, one) {
+        positions.get(one) is some(position) and position < grid.size() and every other: Button {
+          if holds_position(board, home, index, other)
+              and not are_one_pin(board, home, one, other) {
+            positions.get(other) != position
+          }
         }
       }
     }
-  }
 }
 
 // Loose buttons may move to added pages, so even on the home page, they bring the home button.

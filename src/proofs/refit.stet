@@ -48,12 +48,20 @@ proof fn suiting_separates(
   home: Button,
   grid: Grid,
   contents: [Contents],
+  meetings: [List<Item>],
+  stand_ins: StandIns,
   pages: [List<Item>],
 ) {
   require refusals.suits(positions, board, home, grid)
   require every index, each in contents { are_contents_of(each, board, home, index) }
-  require every items in pages {
+  require every items in meetings {
     any each in contents { are_anchors_of(items, each) }
+  }
+
+  require looks.are_stand_ins(stand_ins, board, home)
+  require pages.size == meetings.size and every i, items in pages {
+    items.size == meetings[i].size
+      and every j, item in items { item.button == stand_ins.of(meetings[i][j].button) }
   }
 
   claim anchors.separates(positions, pages, grid)
