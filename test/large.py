@@ -137,6 +137,26 @@ def check(page_count, old_grid, new_grid):
         assert len({at for page in now for at, cell in enumerate(page[3]) if cell and cell[0] == pin}) == 1
 
 
+def check_back_and_speech(page_count):
+    """Each page has a pinned Back to its parent in some cell, and home has a speech of a megabyte."""
+    pins, was = make_board(page_count, 7, 12)
+    backs = [("Back", "", (index - 1) // 4) for index in range(1, page_count)]
+    speech = ("please wait\n" * 90_000, "é", None)
+    for page, button in zip(was, [speech] + backs):
+        at = next(at for at, cell in enumerate(page[3]) if cell[0][1] == "é")
+        page[3][at] = (button, 5)
+    write("old", pins + sorted(set(backs)), was)
+    command = [os.environ["PROGRAM"], "refit", "old", "new", "--grid", "3x4"]
+    report = subprocess.run(command, check=True, stdout=subprocess.PIPE, encoding="utf-8").stdout
+    _, now = read("new")
+    os.remove("new")
+
+    assert uses(now) == uses(was) and speech in uses(now)
+    assert all(back in buttons(page) for page, back in zip(now[1:], backs))
+    assert len({at for page in now for at, cell in enumerate(page[3]) if cell and cell[0][0] == "Back"}) == 1
+    assert report.count("…") == 1 and max(map(len, report.splitlines())) < 80
+
+
 def check_tangle(decoys, message):
     """Three pins that can't share two cells come after pages of others that have a choice of them."""
     groups = 3 * decoys + [["a", "b"], ["b", "c"], ["a", "c"]]
@@ -156,3 +176,4 @@ check_tangle(rings, "gave up looking for a position for each pin")
 check(2000, (7, 12), (3, 4))
 check(20, (32, 32), (2, 3))
 check(3, (32, 32), (31, 31))
+check_back_and_speech(2000)
