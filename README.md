@@ -20,8 +20,9 @@ Build it with `stet build`, which writes tmp/main. Then, to try it on the exampl
     Pages: 4 before, 7 after.
     Average presses, weighted by use: 1.26 before, 1.44 after.
 
-A phrase that's wider than 40 terminal columns with its symbol is cut there, between whole
-characters, to at most 39 and "…". It still has its own line, and the file and `show` keep every word.
+In the report, a phrase whose symbol and words are wider than 40 terminal columns is cut, between
+whole characters, to at most 39 and then "…". It still has its own line. The board file and `show`
+keep every word.
 
 `show` draws the pages. A link is in brackets, and a pinned button has a star:
 
@@ -58,7 +59,8 @@ tested, and if it didn't, the program would panic and write nothing.
   with the same counts of use. A link still opens the same page. The only new buttons are unused
   links to home or to the chain's added pages.
 - Each pinned button is still pinned, is still on its pages, and has one position on all of them.
-  Pinned links with the same words and symbol share one position, unless a new page has two of them.
+  Pinned links with the same words and symbol share one position, unless a page of the new board has
+  two of them.
 - Every page but home has a button that opens the home page. It's the same button on all of them,
   and has one position.
 - Every page has the new grid.
