@@ -1,19 +1,17 @@
 # Notes
 
 ## Open questions
-- **Does the home button count when a page has two links that look alike?** Say that she has pinned
-  "🏠 Home page", which is the home button, and a link like it that opens another page. That link's
-  page is given the home button too, so they stay separate pins, and the refit isn't refused. If
-  only the home page has that link they're one pin, and its added pages have just the home button.
-- **Should a blank link be the home button of a board that has only its home page?** No other page
-  lacks the link, so it isn't passed over, and added pages get a way home that shows nothing.
+- **With `--branch`, may a page be left with only pins and added links?** If a full page's buttons
+  weigh about the same, the least total puts an added link in every free cell, so even her most used
+  button moves. The ticket asks for that least total, so I took it to change rule 4.
 
 ## Rules that must always hold
 1. Everything that I could say before, I can still say, with exactly the same words and symbol.
 2. A button that I pinned stays on its pages, and is in the same place on every one. A "Back" that
    I pinned is in the same place on every page, wherever it leads, unless one page has two.
 3. From any page, one press takes me home, on the same button in the same place.
-4. The buttons that I use most stay on their page, near where they were.
+4. The buttons that I use most stay on their page, near where they were. With `--branch` they go by
+   weight, and a button is never deeper than one that ranks below it.
 5. The presses that I'm shown for a phrase are the fewest that it really takes from home.
 6. My old file is never changed, a damaged file is never refitted, and the new file holds exactly
    the board that was reported.
@@ -21,6 +19,8 @@
 8. If a refit is refused, the reason that I'm given is true.
 9. Nobody else on the computer can read my new board until I let them.
 10. My board keeps every phrase whole, however the report shortens it.
+11. Pressing a phrase's route from home says that phrase, in the presses that I'm shown.
+12. No other way of branching a page has a smaller total of weight times level.
 
 ## Other rules
 - A press is one link or one phrase, counted from the home page. A phrase is its words and its symbol.
@@ -35,17 +35,21 @@
   for its place on the page where it's used most. A tie goes to the earlier.
 - Look-alike links that are one pin count with all their uses, and aim for their place as one button.
 - Links compete with phrases by their own counts of use. A tie goes to the earlier in reading order.
-- A page's added pages form a chain, named "Food 2", "Food 3" and so on, skipping any name that
-  a page has, or whose link would look like one of her buttons. The link to the next has "⏩" and
-  that name, and takes the last free cell. It isn't labeled "More", which is a word that she may say.
-  There's no limit on a chain's length, or on the presses that a phrase takes.
+- A page's added pages are named "Food 2", "Food 3" and so on, skipping any name that a page has,
+  or whose link would look like one of her buttons.
+- Without `--branch` they form a chain. The link to the next has "⏩" and its name, and takes the
+  last free cell. It isn't labeled "More", which is a word that she may say. There's no limit on a
+  chain's length, or on the presses that a phrase takes.
 - A page's pins are repeated on its added pages, unless with the home button they'd fill over half.
 - The home button is her own link to home that's on the most other pages, and then the most used.
   A link is passed over if its label opens another page elsewhere, as "Back" may. If some page
   besides home lacks the link, it's also passed over if she can say that label, or if it's blank:
-  its words and symbol are empty, or only spaces of any kind, tabs or line breaks. If that leaves
-  none, "🏠 Home page" is added near the bottom left. Her other links to home are ordinary buttons,
-  or pins if she pinned them.
+  its words and symbol are empty, or only spaces of any kind, tabs or line breaks. On a board with
+  only a home page, a blank link is passed over too. If that leaves none, "🏠 Home page" is added
+  near the bottom left. Her other links to home are ordinary buttons, or pins if she pinned them.
+- If she has pinned the home button and a link like it that opens another page, that link's page is
+  given the home button too, so they stay separate pins. If only the home page has that link they're
+  one pin, and its added pages have just the home button.
 - A button that the refit adds or repeats starts with no uses.
 - Copies of one button on a page become one, with all their uses.
 - A page that couldn't be reached is refitted too, and stays out of reach.
@@ -56,3 +60,24 @@
   100,000 retries; or if copies of a button add up to more uses than a file can hold.
 - The search gives up only on a tangle, in which each pin shares pages with at least as many others
   of the tangle as the grid has cells, counting the home button. Such a board might still fit.
+
+### With `--branch`
+- The route to a page or a phrase is the fewest presses from home that open or say it. Of equally
+  short ones, it's the one whose first differing press comes first in reading order.
+- A phrase weighs its uses on its page. A link weighs its own uses or, if that's more, the uses of
+  the phrases, pinned or not, on all the pages whose routes on the old board press it on that page.
+- On a page that overflows and its added pages, weight replaces uses in ranking and nearness. A tie
+  in rank goes to the button whose first copy is earlier in reading order.
+- Every cell that no pin or home button has can hold one of the old page's other buttons, or a link
+  to an added page. Exactly one link opens each added page.
+- A button's level is the number of added links between its old page and it. A page's levels have
+  the least total of weight times level, and of those, the least total of levels. Any tie that's
+  left always goes the same way.
+- Pages are filled from the deepest level up, one after another, with that level's buttons and added
+  links in the reading order of their old places.
+- An added link's lead is the highest ranked of the old page's buttons behind it, at any depth. The
+  link has its lead's old place, weighs as much as all those buttons, and is placed by nearness.
+- Added pages are named and saved level by level from the top, and within a level in the order that
+  they were filled. A name that's skipped for one of them isn't given to a later one.
+- An added link has "⏩", its page's name, ": " and its lead's symbol and words, which are cut as in
+  the report. So if they're cut, a line break or a tab in them becomes "�".
