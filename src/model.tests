@@ -22,7 +22,7 @@ pub fn home_button(board: Board) -> Button {
   away = board.pages[1..]
   own = cells.map(cell => cell.button).filter(button => {
     is_everywhere = away.all(page => buttons_of(page).has(button))
-    is_findable = is_everywhere or shows_something(button)
+    is_findable = (is_everywhere and away.size > 0) or shows_something(button)
     button.action == Action.open(0) and is_findable and cells.all(other => {
       other.button.label() != button.label()
         or other.button.action == Action.open(0)

@@ -32,6 +32,11 @@ test "a home button that's on every page is enough, even if she can also say its
     == ["B: yes tea / no home>0:300", "C: yes home:5 / no home>0:200"]
 }
 
+test "on a board with only a home page, a blank link is an ordinary button" {
+  expect fitted(["a:4 b:3 c:2 / d:1 . >0"], two_by_two)
+    == ["A: a:4 c:2 / b:3 A_2>1", "A 2: d:1 . / Home_page>0 >0"]
+}
+
 test "a pin has one position, even if it had several, and is repeated on added pages" {
   sketches = ["yes:9 a:6 b:5 c:4 / d:3 e:2 . b>1:7", "f . / . yes:1"]
   expect fitted(sketches, two_by_three, pins: "yes") == [
@@ -357,7 +362,8 @@ test "every page has a way home that she can see, unless hers is blank on every 
   if refusal_of(was, grid) is not none { return }
   for page in fit_board(was, grid).pages[1..] {
     expect buttons_of(page).any(button => {
-      is_known = was.pages[1..].all(old_page => buttons_of(old_page).has(button))
+      is_known =
+        was.pages.size > 1 and was.pages[1..].all(old_page => buttons_of(old_page).has(button))
       button.action == :open(home_page) and (model.shows_something(button) or is_known)
     })
   }

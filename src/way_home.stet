@@ -20,13 +20,15 @@ pub fn home_item(pages: [List<Item>]) -> Item {
   }
 
   // A label such as "Back", which opens another page elsewhere, would mislead her. So would one
-  // that she can also say or can't see, unless she already has that link on every page.
+  // that she can also say or can't see, unless she already has that link on every page. With only a
+  // home page, she has never found her way home by a blank one.
   copies = items
     .filter(item => leads_home(item) and not link_labels.has(item.button.label()))
     .group_by(item => item.button)
     .filter((button, _) => {
-      is_clear = not button.label().is_blank() and not phrase_labels.has(button.label())
-      is_clear or (page_counts.get(button) else 0) == pages.size - 1
+      is_everywhere = (page_counts.get(button) else 0) == pages.size - 1
+      if button.label().is_blank() { return is_everywhere and pages.size > 1 }
+      is_everywhere or not phrase_labels.has(button.label())
     })
     .values()
 

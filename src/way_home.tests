@@ -14,6 +14,7 @@ test "her own home button is used, if it always means home" {
 test "one that she can also say is used only if every page has it already" {
   expect home_words(["b>1 c>2", "top>0 .", "top>0 top"]) == "top"
   expect home_words(["b>1 c>2", "top>0 .", ". top"]) == "Home page"
+  expect home_words(["top>0 top"]) == "top"
 }
 
 test "a copy on the home page doesn't count, since it isn't needed there" {
@@ -39,6 +40,8 @@ test "a link that shows nothing is used only if every page has it already" {
   expect home_item([[blank], [blank], []]).button == added_button
   expect home_item([[], [blank], [blank], [top]]).button == top.button
   expect home_item([[], [blank], [blank]]).button == blank.button
+  expect home_item([[blank]]).button == added_button
+  expect home_item([[blank, top]]).button == top.button
 }
 
 test "a symbol with no words is enough to see" {
