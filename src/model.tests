@@ -113,6 +113,46 @@ pub fn overused_words(board: Board) -> List<Text> {
   })
 }
 
+// ## Routes
+
+// A cell to press, by row and column from 1, with the page that it's on and its button.
+pub data Step { row: Int, column: Int, page: Int, button: Button }
+
+// Returns the route whose last press is a wanted button, by trying longer and longer ones in
+// reading order. No shortest route opens a page twice.
+pub fn route_to(board: Board, is_wanted: fn(Button) -> Bool) -> List<Step>? {
+  var routes = steps_on(board, 0).map(step => List.filled(1, step))
+  while not routes.is_empty() {
+    if routes.first_where(route => is_wanted(route[route.size - 1].button)) is some(found) {
+      return found
+    }
+
+    var longer = List<List<Step>>(), opened = Set<Int>()
+    for route in routes {
+      :open(page) = route[route.size - 1].button.action else continue
+      if route.any(step => step.page == page) or not opened.add(page) { continue }
+      for step in steps_on(board, page) { longer.push(route + [step]) }
+    }
+
+    routes = longer
+  }
+
+  none
+}
+
+fn steps_on(board: Board, index: Int) -> List<Step> {
+  page = board.pages[index]
+  var steps = List<Step>()
+  for row, slots in page.cells.chunks(page.grid.columns).list() {
+    for column, slot in slots {
+      cell = slot else continue
+      steps.push(Step { row: row + 1, column: column + 1, page: index, button: cell.button })
+    }
+  }
+
+  steps
+}
+
 // ## Nearness
 
 // A place on a screen that's 960 wide and high. It's exact for the random boards' grids.

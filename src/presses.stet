@@ -49,7 +49,7 @@ pub fn fewest_presses(board: Board) -> Map<Button, Int> {
     if can_say(board, phrase, presses) { result.get(phrase) is some(fewest) and fewest <= presses }
   }
 
-  depths = page_depths(board)
+  depths = walk(board).depths
   var fewest = Map<Button, Int>()
   for index, page in board.pages {
     invariant every phrase: Button, done: Size {
@@ -95,17 +95,28 @@ fn record_phrases(edit fewest: Map<Button, Int>, page: Page, presses: Int) {
   }
 }
 
-// Returns the fewest presses that open each page, or none if nothing leads there.
-fn page_depths(board: Board) -> List<Int?> {
-  claim result.size == board.pages.size
-  claim are_attained(board, result)
+// A cell of one of the board's pages.
+pub data Spot { page: Size, position: Size }
+
+// The route to each page. Of equally short ones, it's the one whose first differing press comes
+// first in reading order.
+pub data Walk {
+  depths: List<Int?>,    // The fewest presses that open each page, or none if nothing leads there.
+  ways_in: List<Spot?>,  // The last press of each page's route, if it has one.
+  order: List<Size>,     // The pages that she can reach, by their routes: shorter, then earlier.
+}
+
+pub fn walk(board: Board) -> Walk {
+  claim result.depths.size == board.pages.size
+  claim are_attained(board, result.depths)
   claim every page: Size, presses: Int {
     if page < board.pages.size and can_reach(board, page, presses) {
-      is_within(result, page, presses)
+      is_within(result.depths, page, presses)
     }
   }
 
   var depths = List<Int?>.filled(board.pages.size, none), queue = List<Size>(), next = 0
+  var ways_in = List<Spot?>.filled(board.pages.size, none)
   depths[home_page] = 0
   queue.push(home_page)
   while next < queue.size {
@@ -117,7 +128,7 @@ fn page_depths(board: Board) -> List<Int?> {
     page = queue[next]
     next += 1
     depth = depths[page] else panic("a page has a depth before it's queued")
-    follow_links(board.pages[page], depth + 1, edit depths, edit queue)
+    follow_links(board.pages[page], page, depth + 1, edit depths, edit ways_in, edit queue)
   }
 
   prove every page: Size, presses: Int {
@@ -128,11 +139,18 @@ fn page_depths(board: Board) -> List<Int?> {
     no_route_is_shorter(board, depths, page, presses)
   }
 
-  depths
+  Walk { depths, ways_in, order: queue }
 }
 
 // Gives this depth to each page that `page` links to and that has none as small, and queues it.
-fn follow_links(page: Page, depth: Int, edit depths: List<Int?>, edit queue: List<Size>) {
+fn follow_links(
+  page: Page,
+  index: Size,
+  depth: Int,
+  edit depths: List<Int?>,
+  edit ways_in: List<Spot?>,
+  edit queue: List<Size>,
+) {
   claim depths.size == old depths.size and (old queue).is_prefix_of(queue)
   claim every to in 0..depths.size {
     if has_link(page, to) { is_within(depths, to, depth) }
@@ -146,10 +164,11 @@ fn follow_links(page: Page, depth: Int, edit depths: List<Int?>, edit queue: Lis
         and queue[old queue.size..].has(to))
   }
 
-  for slot in page.cells {
+  for position, slot in page.cells {
     if slot is some(cell) and cell.button.action is :open(target) {
       if depths[target] is some(known) and known <= depth { continue }
       depths[target] = depth
+      ways_in[target] = Spot { page: index, position }
       queue.push(target)
     }
   }
