@@ -2,6 +2,7 @@
 import unicode
 import ./board { Board, Button }
 import ./presses { has_button, is_fewest }
+import ./routes { Press }
 import ./usage { uses_on }
 
 // A count of presses is none if no route from home leads to the phrase.
@@ -9,18 +10,18 @@ data Row { phrase: Button, uses: Int, before: Int?, after: Int? }
 
 const max_phrase_columns = 40
 const heading: List<Text> = ["Phrase", "Uses", "Before", "After", "Change"]
-const alignments: List<unicode.Align> = [:left, :right, :right, :right, :right]
+const alignments: List<unicode.Align> = [:left, :right, :right, :right, :right, :left]
 
-pub fn compare(was: Board, now: Board) -> Text {
+pub fn compare(was: Board, now: Board, with_routes: Bool = false) -> Text {
   // The report begins with a table that has a true line for each phrase, and no other lines.
   claim any rows: List<Row>, lines: List<List<Text>> {
     are_true_rows(rows, was, now)
-      and shows_rows(lines, rows)
+      and shows_rows(lines, rows, with_routes)
       and result.starts_with(unicode.format_table(lines, alignments))
   }
 
   rows = phrase_rows(was, now)
-  var report = unicode.format_table(table_lines(rows), alignments)
+  var report = unicode.format_table(table_lines(rows, now, with_routes), alignments)
   report.add("\nPages: {was.pages.size} before, {now.pages.size} after.\n")
   if average(rows, row => row.before) is some(before)
       and average(rows, row => row.after) is some(after) {
@@ -58,18 +59,23 @@ fn phrase_rows(was: Board, now: Board) -> List<Row> {
   rows.sorted_by(row => -row.uses)
 }
 
-fn table_lines(rows: [Row]) -> List<List<Text>> {
-  claim shows_rows(result, rows)
+fn table_lines(rows: [Row], now: Board, with_routes: Bool) -> List<List<Text>> {
+  claim shows_rows(result, rows, with_routes)
 
+  found = if with_routes { routes.phrase_routes(now) } else { Map() }
   var lines: List<List<Text>> = [heading]
+  if with_routes { lines[0].push("Route") }
   for row in rows {
-    lines.push([
+    var line: List<Text> = [
       phrase_text(row.phrase),
       "{row.uses}",
       count_text(row.before),
       count_text(row.after),
       change_text(row),
-    ])
+    ]
+
+    if with_routes { line.push(route_text(found.get(row.phrase))) }
+    lines.push(line)
   }
 
   lines
@@ -97,6 +103,17 @@ fn change_text(row: Row) -> Text {
   } else {
     ""
   }
+}
+
+fn route_text(route: read List<Press>?) -> Text {
+  known = route else return "-"
+  var text = ""
+  for i, press in known {
+    if i > 0 { text.push(' ') }
+    text.add("r{press.row}c{press.column}")
+  }
+
+  text
 }
 
 // Returns none if she hasn't used any phrase that she can reach.
@@ -132,14 +149,18 @@ spec fn is_true_row(row: Row, was: Board, now: Board) -> Bool {
 }
 
 // Each number is under its own heading.
-spec fn shows_rows(lines: [List<Text>], rows: [Row]) -> Bool {
+spec fn shows_rows(lines: [List<Text>], rows: [Row], with_routes: Bool) -> Bool {
   lines.size == rows.size + 1
-    and lines[0] == ["Phrase", "Uses", "Before", "After", "Change"]
-    and every i, row in rows { shows_row(lines[i + 1], row) }
+    and (if with_routes {
+      lines[0] == ["Phrase", "Uses", "Before", "After", "Change", "Route"]
+    } else {
+      lines[0] == ["Phrase", "Uses", "Before", "After", "Change"]
+    })
+    and every i, row in rows { shows_row(lines[i + 1], row, with_routes) }
 }
 
-spec fn shows_row(line: [Text], row: Row) -> Bool {
-  line.size == 5
+spec fn shows_row(line: [Text], row: Row, with_routes: Bool) -> Bool {
+  line.size == 5 + Int(with_routes)
     and shows_phrase(line[0], row.phrase)
     and line[1] == signed_decimal(row.uses)
     and shows_count(line[2], row.before)
