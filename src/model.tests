@@ -153,6 +153,23 @@ fn steps_on(board: Board, index: Int) -> List<Step> {
   steps
 }
 
+// ## Branches
+
+pub fn weight_of(board: Board, index: Int, button: Button) -> Int {
+  own = uses_of(cells_of(board.pages[index]), button)
+  if button.action is :say { return own }
+  var behind = 0
+  for target in 1..board.pages.size {
+    route = route_to(board, link => link.action == Action.open(target)) else continue
+    if route.any(step => step.page == index and step.button == button) {
+      phrases = cells_of(board.pages[target]).filter(cell => cell.button.action is :say)
+      behind += phrases.sum(cell => Int(cell.uses))
+    }
+  }
+
+  max(own, behind)
+}
+
 // ## Nearness
 
 // A place on a screen that's 960 wide and high. It's exact for the random boards' grids.

@@ -47,6 +47,13 @@ spec fn uses_among(items: [Item], button: Button) -> Int {
 pub fn ranked_items(page: Page) -> List<Item> {
   claim are_items_of(result, page)
 
+  items_of(page).sorted_by(item => -item.uses)
+}
+
+// Returns the page's buttons in reading order, by their first copies.
+pub fn items_of(page: Page) -> List<Item> {
+  claim are_items_of(result, page)
+
   var items = List<Item>()
   for position, slot in page.cells {
     invariant every item in items { has_button(page, item.button) }
@@ -58,7 +65,7 @@ pub fn ranked_items(page: Page) -> List<Item> {
     items.push(Item { button: cell.button, uses: cell.uses, place: center(page.grid, position) })
   }
 
-  merged(items).sorted_by(item => -item.uses)
+  merged(items)
 }
 
 // Makes one item of each button's copies.
