@@ -170,6 +170,23 @@ pub fn weight_of(board: Board, index: Int, button: Button) -> Int {
   max(own, behind)
 }
 
+// Returns the least total of weight times level, and then of levels, by Huffman's method: put the
+// lightest on one page, until what's left fits on the first. Empty cells make the pages come out
+// even.
+pub fn least_totals(weights: [Int], first_room: Int, added_room: Int) -> (Int, Int) {
+  var waiting = weights.map(weight => (weight, 1)), totals = (0, 0)
+  while (waiting.size - first_room) % (added_room - 1) != 0 { waiting.push((0, 0)) }
+  while waiting.size > first_room {
+    waiting = waiting.sorted().reversed()
+    page = waiting.split_off(waiting.size - added_room)
+    link = (page.sum(each => each.0), page.sum(each => each.1))
+    waiting.push(link)
+    totals = (totals.0 + link.0, totals.1 + link.1)
+  }
+
+  totals
+}
+
 // ## Nearness
 
 // A place on a screen that's 960 wide and high. It's exact for the random boards' grids.
