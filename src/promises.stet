@@ -1,7 +1,7 @@
 // What every refit promises her, and the check that decides whether a new board keeps it. The check
 // shares no unproved code with the layout, which is free to change.
 import ./board { Action, Board, Button, Grid, Page, home_page }
-import ./chains { keeps_buttons }
+import ./families { keeps_buttons }
 import ./looks { Look, are_alike, is_doubled, look_of }
 import ./presses { can_say, has_button, has_link }
 
@@ -113,7 +113,7 @@ pub fn first_broken(was: Board, now: Board, grid: Grid) -> Promise? {
   if not check_looks_steady(now, positions) { return :alike_pins }
   if not check_ways_home(now) { return :home }
   if not check_home_steady(now) { return :home_button }
-  if not chains.check_buttons_kept(was, now) { return :buttons }
+  if not families.check_buttons_kept(was, now) { return :buttons }
   none
 }
 

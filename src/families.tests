@@ -39,7 +39,7 @@ test "a phrase that's lost from a page, or put on another, is caught" {
   expect not passes([home, "tea:6 hi:5 mum", people, "lost:9"])
 }
 
-test "a page that's missing, renamed, stray or in two chains is caught" {
+test "a page that's missing, renamed, stray or in two families is caught" {
   expect not passes([home, food, people])
   expect not passes([home, food, people, "lost:9", "."])
   expect not passes([home, "tea:6 hi:5 on>4", "mum:7 b>1:8 on>4", "lost:9", "."])
