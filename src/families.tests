@@ -7,7 +7,15 @@ const people = "mum:7 b>1:8"
 // Page D is out of reach.
 fn was() -> Board { sketch_board([home, food, people, "lost:9"]) }
 
-fn passes(sketches: [Str]) -> Bool { check_buttons_kept(was(), sketch_board(sketches)) }
+fn passes_as(shape: Shape, sketches: [Str]) -> Bool {
+  check_buttons_kept(was(), sketch_board(sketches), shape)
+}
+
+// No page of these sketches opens two added pages, so the shape makes no difference.
+fn passes(sketches: [Str]) -> Bool {
+  expect passes_as(:tree, sketches) == passes_as(:chain, sketches)
+  passes_as(:chain, sketches)
+}
 
 test "buttons may be merged, repeated and moved along a chain" {
   expect passes([home, food, people, "lost:9"])
@@ -48,4 +56,15 @@ test "a page that's missing, renamed, stray or in two families is caught" {
   var renamed = was()
   renamed.pages[1].name = "Drinks"
   expect not check_buttons_kept(was(), renamed)
+}
+
+test "only in a tree may a page open several added pages" {
+  sketches = ["x>4 y>5", food, people, "lost:9", "hi:1 z>6", "b>1:2", "c>2:3"]
+  expect passes_as(:tree, sketches) and not passes_as(:chain, sketches)
+}
+
+test "in a tree, a button that's lost, or a page that two links open, is caught" {
+  expect not passes_as(:tree, ["x>4 y>5", food, people, "lost:9", "hi:1", "b>1:2"])
+  expect not passes_as(:tree, ["x>4 y>4", food, people, "lost:9", home])
+  expect not passes_as(:tree, ["x>4 y>5", food, people, "lost:9", "z>5", home])
 }

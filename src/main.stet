@@ -64,7 +64,7 @@ fn print(text: Str) {
 
 fn refit_file(source: Path, new: Path, grid: NewGrid) {
   claim before save_board(_, saved) {
-    last load_board returned loaded and promises.keeps_promises(loaded, saved, grid)
+    last load_board returned loaded and promises.keeps_promises(loaded, saved, grid, :chain)
   }
 
   // She's shown a report only once the new board has been saved.

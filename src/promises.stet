@@ -1,7 +1,7 @@
 // What every refit promises her, and the check that decides whether a new board keeps it. The check
 // shares no unproved code with the layout, which is free to change.
 import ./board { Action, Board, Button, Grid, Page, home_page }
-import ./families { keeps_buttons }
+import ./families { Shape, keeps_buttons }
 import ./looks { Look, are_alike, is_doubled, look_of }
 import ./presses { can_say, has_button, has_link }
 
@@ -90,7 +90,7 @@ pub spec fn is_home_button(board: Board, button: Button, position: Size) -> Bool
   }
 }
 
-pub spec fn keeps_promises(was: Board, now: Board, grid: Grid) -> Bool {
+pub spec fn keeps_promises(was: Board, now: Board, grid: Grid, shape: Shape) -> Bool {
   has_grid(now, grid)
     and keeps_phrases(was, now)
     and keeps_pins(was, now)
@@ -99,12 +99,12 @@ pub spec fn keeps_promises(was: Board, now: Board, grid: Grid) -> Bool {
     and has_ways_home(now)
     and has_steady_home(now)
     and adds_no_phrases(was, now)
-    and keeps_buttons(was, now)
+    and keeps_buttons(was, now, shape)
 }
 
 // Returns a promise that the new board breaks, if there is one.
-pub fn first_broken(was: Board, now: Board, grid: Grid) -> Promise? {
-  claim if result is none { keeps_promises(was, now, grid) }
+pub fn first_broken(was: Board, now: Board, grid: Grid, shape: Shape = :chain) -> Promise? {
+  claim if result is none { keeps_promises(was, now, grid, shape) }
 
   if not now.pages.all(page => page.grid == grid) { return :grid }
   if broken_by_phrases(was, now) is some(promise) { return promise }
@@ -113,7 +113,7 @@ pub fn first_broken(was: Board, now: Board, grid: Grid) -> Promise? {
   if not check_looks_steady(now, positions) { return :alike_pins }
   if not check_ways_home(now) { return :home }
   if not check_home_steady(now) { return :home_button }
-  if not families.check_buttons_kept(was, now) { return :buttons }
+  if not families.check_buttons_kept(was, now, shape) { return :buttons }
   none
 }
 

@@ -26,7 +26,7 @@ data Contents {
 }
 
 pub fn fit_board(board: Board, grid: NewGrid) -> Board fails Refusal {
-  claim if succeeds { promises.keeps_promises(board, result, grid) }
+  claim if succeeds { promises.keeps_promises(board, result, grid, :chain) }
   claim if fails refusal {
     last way_home.home_item returned home and is_justified(refusal, board, home.button, grid)
   }
