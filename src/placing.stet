@@ -91,7 +91,7 @@ pub fn combined(items: [Item]) -> Item {
 // Returns how much each item's move counts, which is more the more that its button is used.
 pub fn weights(items: [Item]) -> List<Int> {
   most_uses = items.map(item => item.uses).max() else return []
-  items.map(item => if most_uses == 0 { 1 } else { 1 + item.uses * max_extra_weight / most_uses })
+  items.map(item => 1 + Int(i128(item.uses) * max_extra_weight / max(most_uses, 1)))
 }
 
 // Gives each item one of the free positions, so that the items move as little as they can in all,

@@ -24,7 +24,10 @@ test "of two buttons that want one cell, the more used gets it" {
 
 test "the farthest move of the most used button has a cost that fits" {
   grid = Grid { rows: 32, columns: 32 }
-  item = Item { button: phrase("a"), uses: u32.max_value(), place: bottom_left }
+
+  // A link may weigh as much as the uses of a whole board.
+  uses: Size = each(0xffff_ffff, 1 << 56)
+  item = Item { button: phrase("a"), uses, place: bottom_left }
   expect nearest_positions([item], grid, [31]) == [31]
 }
 
