@@ -4,13 +4,18 @@ part proofs/refit
 
 import ./anchors
 import ./board { Board, Button, Cell, Grid, Page, home_page }
+import ./branches
+import ./families { Shape }
+import ./levels { Room }
 import ./looks { StandIns }
 import ./placing { Item }
 import ./presses { has_button }
 import ./promises
 import ./refusals { Refusal, has_loose_button, holds_position, is_justified, must_be_on }
+import ./report
 import ./usage { uses_on }
 import ./way_home
+import ./weights
 
 // An added page needs room for the home button, a link to the next page and one of her buttons.
 pub type NewGrid = Grid where it.size() >= 3, "must have at least 3 cells"
@@ -25,21 +30,24 @@ data Contents {
   movable: List<Item>,   // These go wherever there's room, with the most used first.
 }
 
-pub fn fit_board(board: Board, grid: NewGrid) -> Board fails Refusal {
-  claim if succeeds { promises.keeps_promises(board, result, grid, :chain) }
+// Every added page has at least the home button.
+fn Contents.overflows(self) -> Bool { not @repeated.is_empty() }
+
+pub fn fit_board(board: Board, grid: NewGrid, shape: Shape = :chain) -> Board fails Refusal {
+  claim if succeeds { promises.keeps_promises(board, result, grid, shape) }
   claim if fails refusal {
     last way_home.home_item returned home and is_justified(refusal, board, home.button, grid)
   }
 
-  fitted = lay_out(board, grid)
-  if promises.first_broken(board, fitted, grid) is some(promise) {
+  fitted = lay_out(board, grid, shape)
+  if promises.first_broken(board, fitted, grid, shape) is some(promise) {
     panic("the refit broke its promise that {promise.description}")
   }
 
   fitted
 }
 
-fn lay_out(board: Board, grid: NewGrid) -> Board {
+fn lay_out(board: Board, grid: NewGrid, shape: Shape) -> Board {
   claim if fails refusal {
     last way_home.home_item returned home and is_justified(refusal, board, home.button, grid)
   }
@@ -72,11 +80,18 @@ fn lay_out(board: Board, grid: NewGrid) -> Board {
     fail if e == :gave_up { Refusal.search_gave_up } else { Refusal.pins_clash }
   }
 
-  var names = PageNames { used: names_in_use(board) }
+  behind = if shape == :tree { weights.uses_behind(board) } else { [] }
+  var names = PageNames.of(board)
   var kept = List<Page>(), added = List<Page>()
-  for each in contents {
+  for index, each in contents {
     first_added = board.pages.size + added.size
-    var pages = fit_page(each, grid, positions, stand_ins, first_added, edit names)
+    var pages = if shape == :tree and each.overflows() {
+      weighed = weights.weighed_items(board.pages[index], behind[index])
+      branch_page(each, weighed, grid, positions, stand_ins, first_added, edit names)
+    } else {
+      fit_page(each, grid, positions, stand_ins, first_added, edit names)
+    }
+
     added.append(pages.split_off(1))
     kept.append(pages)
   }
@@ -161,11 +176,9 @@ fn fit_page(
     invariant waiting.size <= contents.movable.size
       and waiting == contents.movable[contents.movable.size - waiting.size..]
 
-    var cells = List<Cell?>.filled(grid.size(), none)
     anchored = if pages.is_empty() { contents.fixed[..] } else { contents.repeated[..] }
-    for item in anchored { cells[positions[stand_ins.of(item.button)]] = to_cell(item) }
-
-    var free = grid.positions().filter(position => cells[position] is none)
+    var cells = anchored_cells(anchored, grid, positions, stand_ins)
+    var free = free_positions(cells, grid)
     if waiting.size <= free.size {
       fill(edit cells, grid, free, waiting)
       pages.push(Page { name, grid, cells })
@@ -173,18 +186,85 @@ fn fit_page(
     }
 
     next_name = names.next(contents.name)
-    link = Button {
-      words: next_name,
-      symbol: next_page_symbol,
-      action: :open(first_added + pages.size),
-    }
-
-    cells[free.pop() else panic("a crowded page is refused")] = Cell { button: link, uses: 0 }
+    link = added_link(next_name, first_added + pages.size)
+    cells[free.pop() else panic("a crowded page is refused")] = link
     fill(edit cells, grid, free, waiting[..free.size])
     pages.push(Page { name, grid, cells })
     waiting = waiting[free.size..]
     name = next_name
   }
+}
+
+// Returns the page and then its added pages, level by level, of which the first will have the index
+// `first_added`. `weighed` has the old page's buttons in reading order, with their weights.
+fn branch_page(
+  contents: Contents,
+  weighed: [Item],
+  grid: NewGrid,
+  positions: Map<Button, Size>,
+  stand_ins: StandIns,
+  first_added: Size,
+  edit names: PageNames,
+) -> List<Page> {
+  claim if fails refusal {
+    is_overused(refusal, contents.fixed)
+      or is_overused(refusal, contents.repeated)
+      or is_overused(refusal, contents.movable)
+  }
+
+  first = anchored_cells(contents.fixed, grid, positions, stand_ins)
+  added = anchored_cells(contents.repeated, grid, positions, stand_ins)
+
+  // The most used come first, so a refusal names the same button as it does for a chain.
+  var own_cells = Map<Button, Cell>()
+  for item in contents.movable { own_cells[item.button] = to_cell(item) }
+
+  items = weighed.filter(item => own_cells.has(item.button))
+  room = Room { first: free_positions(first, grid).size, added: free_positions(added, grid).size }
+  var pages = List<Page>(), waiting = Deque<(Text, List<branches.Entry>)>()
+  waiting.push_back((contents.name, branches.arrange(items, room)))
+  while waiting.pop_front() is some((name, entries)) {
+    var cells = if pages.is_empty() { copy first } else { copy added }
+    for i, position in branches.positions(entries, items, grid, free_positions(cells, grid)) {
+      lead = items[entries[i].lead].button
+      if entries[i].behind.is_empty() {
+        cells[position] = own_cells[lead]
+        continue
+      }
+
+      hint = ": {report.phrase_text(lead)}"
+      next_name = names.next(contents.name, hint)
+      cells[position] = added_link(next_name + hint, first_added + pages.size + waiting.size)
+      waiting.push_back((next_name, entries[i].behind))
+    }
+
+    pages.push(Page { name, grid, cells })
+  }
+
+  pages
+}
+
+// Returns the cells of a page that has only these anchors.
+fn anchored_cells(
+  items: [Item],
+  grid: Grid,
+  positions: Map<Button, Size>,
+  stand_ins: StandIns,
+) -> List<Cell?> {
+  claim if fails refusal { is_overused(refusal, items) }
+
+  var cells = List<Cell?>.filled(grid.size(), none)
+  for item in items { cells[positions[stand_ins.of(item.button)]] = to_cell(item) }
+
+  cells
+}
+
+fn free_positions(cells: [Cell?], grid: Grid) -> List<Size> {
+  grid.positions().filter(position => cells[position] is none)
+}
+
+fn added_link(words: Str, page: Size) -> Cell {
+  Cell { button: Button { words, symbol: next_page_symbol, action: :open(page) }, uses: 0 }
 }
 
 fn fill(edit cells: [Cell?], grid: Grid, free: [Size], items: [Item]) {
@@ -201,31 +281,35 @@ fn to_cell(item: Item) -> Cell {
 }
 
 // Names the added pages "Food 2", "Food 3" and so on, and skips any name that's in use.
-type PageNames { used: Set<Text>, last_numbers: Map<Text, Int> = Map() }
+type PageNames {
+  used: Set<Text>,
+  her_words: Set<Text>,  // An added link with these words would look like one of her buttons.
+  last_numbers: Map<Text, Int> = Map(),
+}
 
-// A name is also in use if a link to it would look like one of her buttons.
-fn names_in_use(board: Board) -> Set<Text> {
-  var used = Set.of(board.pages.map(page => page.name))
+fn PageNames.of(board: Board) -> PageNames {
+  var her_words = Set<Text>()
   for page in board.pages {
     for slot in page.cells {
-      if slot is some(cell) and name_in_label(cell.button) is some(name) { used.add(name) }
+      if slot is some(cell) and words_as_link(cell.button) is some(words) { her_words.add(words) }
     }
   }
 
-  used
+  PageNames { used: Set.of(board.pages.map(page => page.name)), her_words }
 }
 
-fn name_in_label(button: Button) -> Text? {
+fn words_as_link(button: Button) -> Text? {
   start = if button.symbol.is_empty() { button.words[..] } else { button.symbol[..] }
   if not start.starts_with(next_page_symbol) { return none }
   copy try button.label().strip_prefix("{next_page_symbol} ")
 }
 
-fn PageNames.next(edit self, base: Str) -> Text {
+// `hint` is what follows the name in the words of the page's link.
+fn PageNames.next(edit self, base: Str, hint: Str = "") -> Text {
   edit number = @last_numbers.get_or_insert(base, 1)
   loop {
     number += 1
     name = "{base} {number}"
-    if @used.add(name) { return name }
+    if not @her_words.has("{name}{hint}") and @used.add(name) { return name }
   }
 }

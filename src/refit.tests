@@ -184,6 +184,62 @@ test "links with other symbols don't look alike, even if their labels read the s
     == ["B: Home_page>0 back>2 . .", "C: Home_page>0 . . x_back>1"]
 }
 
+// ## Branches
+
+const one_by_three = Grid { rows: 1, columns: 3 }
+
+fn branched(sketches: [Str], grid: NewGrid, pins: Str = "") -> List<Text> {
+  sketches_of(fit_board(sketch_board(sketches, pins), grid, :tree))
+}
+
+test "added pages are named and saved level by level, and each old page's come together" {
+  sketches = ["f:4 b>1 a:9 b:8 c:7 d:6 e:5", "top>0 g:2 h:1 i:1"]
+  expect branched(sketches, one_by_three) == [
+    "A: A_2:_a>2 A_3:_b>3 A_4:_d>4",
+    "B: top>0 g:2 B_2:_h>6",
+    "A 2: top>0 A_5:_f>5 a:9",
+    "A 3: top>0 b:8 c:7",
+    "A 4: top>0 d:6 e:5",
+    "A 5: top>0 f:4 b>1",
+    "B 2: top>0 h:1 i:1",
+  ]
+}
+
+test "a link that leads to much of what she says stays, and keeps its own count" {
+  expect branched(["b>1:1 a:5 b:4 c:3", "top>0 tea:9 ."], one_by_three)[0]
+    == "A: b>1:1 a:5 A_2:_b>2"
+}
+
+test "of buttons that weigh the same, the earlier stays, and not the more used" {
+  expect branched(["a:9 b:9 b>1 c:5 d:1", "top>0 tea:5 ."], one_by_four)[0]
+    == "A: a:9 b:9 b>1 A_2:_c>2"
+}
+
+test "a page that fits is placed by uses, even if one of its links weighs more" {
+  expect branched(["b>1 a:5 . . . . . . .", "top>0 tea:900 ."], one_by_three)[0] == "A: a:5 b>1 ."
+}
+
+test "a branch skips a name that a page has, or whose link would look like one of her buttons" {
+  var sample = sketch_board(["a:3 b:2 c:1 b>1", "top>0 . ."])
+  (symbol, words) = each(("⏩", "A 3: c"), ("", "⏩ A 3: c"))
+  sample.pages[1].name = "A 2"
+  sample.pages[1].cells[1] = Cell { button: Button { words, symbol, action: :say }, uses: 0 }
+  sample.pages[1].cells[2] = Cell {
+    button: Button { words: "A 4", symbol: "⏩", action: :say },
+    uses: 0,
+  }
+
+  expect fit_board(sample, one_by_three, :tree).pages.map(page => page.name) == ["A", "A 2", "A 4"]
+}
+
+test "a link may weigh more than a file can count, and a refusal names the same button" {
+  most = "4294967295"
+  expect branched(["a b c b>1", "x:{most} y:{most}"], one_by_three) succeeds
+  sketches = ["a b c:{most} c:2 b>1:{most} b>1:1", "x:{most} y:{most}"]
+  expect fitted(sketches.map(each => each[..]), one_by_three) fails :too_many_uses("c")
+  expect branched(sketches.map(each => each[..]), one_by_three) fails :too_many_uses("c")
+}
+
 // ## Random boards
 // `fit_board` checks its own promises, so these tests look at what that check leaves out.
 
