@@ -6,6 +6,7 @@ import ./board { Board }
 import ./board_file
 import ./description
 import ./drawing
+import ./families { Shape }
 import ./promises
 import ./refit { NewGrid }
 import ./refusals { Refusal }
@@ -25,6 +26,7 @@ type Command =
 
 data RefitOptions {
   grid: NewGrid,  // the new grid, as in 3x4
+  branch: Bool,   // let a page open several added pages, and show each phrase's route
 }
 
 Options is cli.Cli { command as "COMMAND" }
@@ -62,9 +64,9 @@ fn print(text: Str) {
   }
 }
 
-fn refit_file(source: Path, new: Path, grid: NewGrid) {
+fn refit_file(source: Path, new: Path, grid: NewGrid, shape: Shape) {
   claim before save_board(_, saved) {
-    last load_board returned loaded and promises.keeps_promises(loaded, saved, grid, :chain)
+    last load_board returned loaded and promises.keeps_promises(loaded, saved, grid, shape)
   }
 
   // She's shown a report only once the new board has been saved.
@@ -76,15 +78,20 @@ fn refit_file(source: Path, new: Path, grid: NewGrid) {
   claim if succeeds {
     any load_board(from) returned loaded {
       any save_board(to, saved) returned _ {
-        from == source and to == new and io.printed() == report.compare(loaded, saved).bytes
+        from == source
+          and to == new
+          and io.printed() == report.compare(loaded, saved, with_routes: shape == :tree).bytes
       }
     }
   }
 
   was = load_board(source)
-  now = refit.fit_board(was, grid) catch refusal { fail Failure.refused(explain(refusal, grid)) }
+  now = refit.fit_board(was, grid, shape) catch refusal {
+    fail Failure.refused(explain(refusal, grid))
+  }
+
   save_board(new, now)
-  print(report.compare(was, now))
+  print(report.compare(was, now, with_routes: shape == :tree))
 }
 
 fn explain(refusal: Refusal, grid: NewGrid) -> Text {
@@ -109,7 +116,8 @@ fn pack(source: Path, new: Path) {
 
 fn run(command: Command) {
   match command {
-    :refit(file, new, options) => refit_file(file.path(), new.path(), options.grid)
+    :refit(file, new, options) =>
+      refit_file(file.path(), new.path(), options.grid, if options.branch { :tree } else { :chain })
     :show(file) => print(drawing.draw(load_board(file.path())))
     :pack(source, new) => pack(source.path(), new.path())
   }

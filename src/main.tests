@@ -7,6 +7,8 @@ const maya: [u8] = embed "../examples/maya.json"
 const back: [u8] = embed "../test/back.json"
 const back_clash: [u8] = embed "../test/back_clash.json"
 const blank_link: [u8] = embed "../test/blank_link.json"
+const branches: [u8] = embed "../test/branches.json"
+const only_home: [u8] = embed "../test/only_home.json"
 
 // Runs a test's commands on a machine that has the example's description, and its board in `old`.
 fn with_tool(scene: fn()) {
@@ -107,10 +109,10 @@ test "pins that clash, and counts that are too large, are explained" with scenar
 }
 
 // Packs the description, and returns how a refit of it to the file `new` ends.
-fn pack_and_refit(description: [u8], grid: Str) -> CommandResult {
+fn pack_and_refit(description: [u8], grid: Str, options: Str = "") -> CommandResult {
   scenarios.write_file("board.json", description)
   expect run_command("pack board.json packed") == CommandResult {}
-  run_command("refit packed new --grid {grid}")
+  run_command("refit packed new --grid {grid} {options}")
 }
 
 test "a pinned Back has one position, wherever it leads" with scenarios {
@@ -181,6 +183,142 @@ test "a blank link isn't the way home, and only the report cuts a long phrase" w
         Talk (2x2)
         I use this board to talk, so please give me time to answer  please speak to me, and not to my helper
         [🏠 Home page]                                              I use this board to talk, so please give it back
+
+        """,
+    }
+  })
+}
+
+test "with --branch, a page opens several added pages, and the report has the routes"
+    with scenarios {
+  with_tool(() => {
+    expect pack_and_refit(branches, "2x3", "--branch") == CommandResult {
+      stdout: """
+        Phrase    Uses  Before  After  Change  Route
+        yes         95       1      1          r1c1
+        I want      80       1      1          r2c1
+        no          74       1      1          r1c3
+        water       40       2      2          r1c2 r1c2
+        stop        24       1      2      +1  r1c2 r2c3
+        👋 hello    20       1      2      +1  r2c3 r2c3
+        thanks      16       1      2      +1  r2c2 r1c2
+        wait        15       1      2      +1  r2c2 r2c2
+        toilet      14       1      2      +1  r2c3 r2c2
+        pizza       12       2      2          r1c2 r2c2
+        teddy        7       -      -          -
+        sorry        3       1      3      +2  r2c3 r1c2 r2c2
+        music        2       1      3      +2  r2c3 r1c2 r1c2
+        goodbye      1       1      3      +2  r2c3 r1c2 r2c3
+
+        Pages: 3 before, 6 after.
+        Average presses, weighted by use: 1.13 before, 1.39 after.
+        Already out of reach from home (-): 1 phrase.
+
+        """,
+    }
+
+    expect run_command("show new") == CommandResult {
+      stdout: """
+        Home (2x3)
+        yes*    [Food]             no*
+        I want  [⏩ Home 2: stop]  [⏩ Home 3: 👋 hello]
+
+        Food (2x3)
+        yes*    water  no*
+        [Home]  pizza  stop
+
+        Toys (2x3)
+        .       teddy  .
+        [Home]  .      .
+
+        Home 2 (2x3)
+        yes*    thanks  no*
+        [Home]  wait    stop
+
+        Home 3 (2x3)
+        yes*    [⏩ Home 4: sorry]  no*
+        [Home]  toilet              👋 hello
+
+        Home 4 (2x3)
+        yes*    music  no*
+        [Home]  sorry  goodbye
+
+        """,
+    }
+  })
+}
+
+test "without --branch, the added pages are a chain, and there are no routes" with scenarios {
+  with_tool(() => {
+    expect pack_and_refit(branches, "2x3") == CommandResult {
+      stdout: """
+        Phrase    Uses  Before  After  Change
+        yes         95       1      1
+        I want      80       1      1
+        no          74       1      1
+        water       40       2      5      +3
+        stop        24       1      1
+        👋 hello    20       1      1
+        thanks      16       1      2      +1
+        wait        15       1      2      +1
+        toilet      14       1      3      +2
+        pizza       12       2      5      +3
+        teddy        7       -      -
+        sorry        3       1      3      +2
+        music        2       1      4      +3
+        goodbye      1       1      4      +3
+
+        Pages: 3 before, 6 after.
+        Average presses, weighted by use: 1.13 before, 1.71 after.
+        Already out of reach from home (-): 1 phrase.
+
+        """,
+    }
+  })
+}
+
+test "a refit is refused in the same words with --branch" with scenarios {
+  with_tool(() => {
+    refused = pack_and_refit(branches, "1x3", "--branch")
+    expect refused.exit_code == 1 and refused.stdout == "" and refused.stderr.contains("cells")
+    expect run_command("refit packed new --grid 1x3") == refused
+    expect read_file_bytes("new") is none
+  })
+}
+
+test "a link cuts its lead's words, and a lone page's blank link isn't the way home"
+    with scenarios {
+  with_tool(() => {
+    expect pack_and_refit(only_home, "2x2", "--branch") == CommandResult {
+      stdout: """
+        Phrase                                    Uses  Before  After  Change  Route
+        help                                         5       1      1          r2c2
+        hi                                           3       1      1          r1c1
+        go                                           2       1      1          r2c1
+        Please ask me, and not the person who i…     1       1      2      +1  r1c2 r1c2
+        more                                         0       1      2      +1  r1c2 r1c1
+        eat                                          0       1      3      +2  r1c2 r2c2 r1c2
+        drink                                        0       1      3      +2  r1c2 r2c2 r1c1
+
+        Pages: 1 before, 3 after.
+        Average presses, weighted by use: 1.00 before, 1.09 after.
+
+        """,
+    }
+
+    expect run_command("show new") == CommandResult {
+      stdout: """
+        Top (2x2)
+        hi  [⏩ Top 2: Please ask me, and not the person who i…]
+        go  help
+
+        Top 2 (2x2)
+        more            Please ask me, and not the person who is with me
+        [🏠 Home page]  [⏩ Top 3: eat]
+
+        Top 3 (2x2)
+        drink           eat
+        [🏠 Home page]  []
 
         """,
     }
