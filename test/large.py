@@ -1,5 +1,6 @@
 #!/usr/bin/env python3
 """Refits large boards with the built program, and checks them with a reader written from FORMAT.md."""
+import heapq
 import os
 import random
 import subprocess
@@ -102,13 +103,51 @@ def make_board(page_count, rows, columns):
     return pins, pages
 
 
-def check(page_count, old_grid, new_grid):
+def pressed(pages, route):
+    """Returns the phrase that a route such as ["r2c3", "r1c1"] says."""
+    target = 0
+    for press in route:
+        _, rows, columns, cells = pages[target]
+        row, column = map(int, press[1:].split("c"))
+        assert 1 <= row <= rows and 1 <= column <= columns
+        words, symbol, target = cells[(row - 1) * columns + column - 1][0]
+    assert target is None
+    return f"{symbol} {words}"
+
+
+def least_total(weights, first_room, added_room):
+    """Returns the least total of weight times level, by Huffman's method."""
+    heap, total = sorted(weights + [0] * ((first_room - len(weights)) % (added_room - 1))), 0
+    while len(heap) > first_room:
+        link = sum(heapq.heappop(heap) for _ in range(added_room))
+        heapq.heappush(heap, link)
+        total += link
+    return total
+
+
+def check_levels(pins, was, now):
+    """Each page of these boards is opened by one link, on an earlier page, and none leads home."""
+    said = [0] * len(was)
+    for index, page in reversed(list(enumerate(was))):
+        said[index] = sum(count if button[2] is None else said[button[2]] for button, count in page[3])
+        weights = {b: max(count, said[b[2]] if b[2] else 0) for b, count in page[3] if b not in pins}
+        total, rooms, queue = 0, {}, deque([(index, 0)])
+        while queue:
+            at, level = queue.popleft()
+            found = buttons(now[at])
+            rooms[level] = len(now[at][3]) - sum(button in pins or button[2] == 0 for button in found)
+            total += level * sum(weights.get(button, 0) for button in found)
+            queue += [(button[2], level + 1) for button in found if button[1] == "⏩"]
+        assert total == least_total(list(weights.values()), rooms[0], rooms[1])
+
+
+def check(page_count, old_grid, new_grid, *options):
     pins, was = make_board(page_count, *old_grid)
     write("old", pins, was)
     start = time.monotonic()
-    command = [os.environ["PROGRAM"], "refit", "old", "new", "--grid", "%dx%d" % new_grid]
+    command = [os.environ["PROGRAM"], "refit", "old", "new", "--grid", "%dx%d" % new_grid, *options]
     report = subprocess.run(command, check=True, stdout=subprocess.PIPE, encoding="utf-8").stdout
-    print(f"{page_count} pages, {old_grid} to {new_grid}: {time.monotonic() - start:.1f} s")
+    print(f"{page_count} pages, {old_grid} to {new_grid}: {time.monotonic() - start:.1f} s", *options)
     new_pins, now = read("new")
     os.remove("new")
 
@@ -117,6 +156,11 @@ def check(page_count, old_grid, new_grid):
     rows = [line.split() for line in report.split("\n\n")[0].splitlines()[1:]]
     shown = {f"{row[0]} {row[1]}": (int(row[3]), int(row[4])) for row in rows}
     assert shown == {phrase: (before[phrase], after[phrase]) for phrase in before}
+    if "--branch" in options:
+        check_levels(pins, was, now)
+        for row in rows:
+            route = [word for word in row[5:] if word.startswith("r")]
+            assert (pressed(now, route), len(route)) == (f"{row[0]} {row[1]}", int(row[4]))
 
     assert uses(now) == uses(was)
     said = {f"{symbol} {words}": count for (words, symbol, page), count in uses(was).items() if page is None}
@@ -173,7 +217,8 @@ check_tangle([[f"free {n}"] for n in range(30)], "the pins and the home button c
 # In a ring, each pin meets as many others as those three do, so the search can't tell them apart.
 rings = [[f"{ring}-{n}", f"{ring}-{(n + 1) % 4}"] for ring in range(30) for n in range(4)]
 check_tangle(rings, "gave up looking for a position for each pin")
-check(2000, (7, 12), (3, 4))
-check(20, (32, 32), (2, 3))
-check(3, (32, 32), (31, 31))
+for options in [], ["--branch"]:
+    check(2000, (7, 12), (3, 4), *options)
+    check(20, (32, 32), (2, 3), *options)
+    check(3, (32, 32), (31, 31), *options)
 check_back_and_speech(2000)
