@@ -115,6 +115,9 @@ pub fn walk(board: Board) -> Walk {
     }
   }
 
+  claim are_ways_in(board, result.depths, result.ways_in)
+  claim is_by_depth(result.order, result.depths)
+
   var depths = List<Int?>.filled(board.pages.size, none), queue = List<Size>(), next = 0
   var ways_in = List<Spot?>.filled(board.pages.size, none)
   depths[home_page] = 0
@@ -124,6 +127,10 @@ pub fn walk(board: Board) -> Walk {
     invariant every page in 0..depths.size {
       queue[next..].has(page) or is_followed(board, depths, page)
     }
+
+    invariant are_ways_in(board, depths, ways_in)
+    invariant is_by_depth(queue, depths)
+    invariant if next < queue.size { are_at_most(depths, depth_of(depths, queue[next]) + 1) }
 
     page = queue[next]
     next += 1
@@ -151,6 +158,20 @@ fn follow_links(
   edit ways_in: List<Spot?>,
   edit queue: List<Size>,
 ) {
+  proved require are_at_most(depths, depth) and is_by_depth(queue, depths)
+  claim are_at_most(depths, depth) and is_by_depth(queue, depths)
+  claim ways_in.size == old ways_in.size
+  claim every to in 0..depths.size {
+    if to < ways_in.size {
+      (depths[to] == (old depths)[to] and ways_in[to] == (old ways_in)[to])
+        or ((old depths)[to] is none
+          and depths[to] == depth
+          and ways_in[to] is some(spot)
+          and spot.page == index
+          and opens(page, spot.position, to))
+    }
+  }
+
   claim depths.size == old depths.size and (old queue).is_prefix_of(queue)
   claim every to in 0..depths.size {
     if has_link(page, to) { is_within(depths, to, depth) }
@@ -172,6 +193,48 @@ fn follow_links(
       queue.push(target)
     }
   }
+}
+
+// ## Why the routes are right
+
+pub spec fn opens(page: Page, position: Int, target: Int) -> Bool {
+  0 <= position < page.cells.size
+    and page.cells[position] is some(cell)
+    and cell.button.action is :open(to)
+    and to == target
+}
+
+// Each page that she can reach, apart from home, is opened from one that's a press nearer.
+pub spec fn are_ways_in(board: Board, depths: [Int?], ways_in: [Spot?]) -> Bool {
+  ways_in.size == board.pages.size
+    and depths.size == ways_in.size
+    and every page in 0..depths.size {
+      if ways_in[page] is some(spot) {
+        spot.page < board.pages.size
+          and opens(board.pages[spot.page], spot.position, page)
+          and depths[spot.page] is some(depth)
+          and depths[page] == depth + 1
+      } else {
+        depths[page] is none or (page == home_page and depths[page] == 0)
+      }
+    }
+}
+
+pub spec fn depth_of(depths: [Int?], page: Int) -> Int {
+  if 0 <= page < depths.size and depths[page] is some(depth) { depth } else { -1 }
+}
+
+// The order has just the pages that have depths, with the nearest first.
+pub spec fn is_by_depth(order: [Size], depths: [Int?]) -> Bool {
+  (every page in order { page < depths.size and depths[page] is not none })
+    and (every page in 0..depths.size { depths[page] is none or order.has(page) })
+    and every j in 0..order.size {
+      every i in 0..j { depth_of(depths, order[i]) <= depth_of(depths, order[j]) }
+    }
+}
+
+spec fn are_at_most(depths: [Int?], most: Int) -> Bool {
+  every page in 0..depths.size { depths[page] is none or depth_of(depths, page) <= most }
 }
 
 // ## Why the depths are right

@@ -1,8 +1,8 @@
 // Shows how many presses each phrase takes before and after a refit.
 import unicode
-import ./board { Board, Button }
+import ./board { Board, Button, home_page }
 import ./presses { has_button, is_fewest }
-import ./routes { Press }
+import ./routes { Press, says }
 import ./usage { uses_on }
 
 // A count of presses is none if no route from home leads to the phrase.
@@ -16,7 +16,7 @@ pub fn compare(was: Board, now: Board, with_routes: Bool = false) -> Text {
   // The report begins with a table that has a true line for each phrase, and no other lines.
   claim any rows: List<Row>, lines: List<List<Text>> {
     are_true_rows(rows, was, now)
-      and shows_rows(lines, rows, with_routes)
+      and shows_rows(lines, rows, now, with_routes)
       and result.starts_with(unicode.format_table(lines, alignments))
   }
 
@@ -60,7 +60,8 @@ fn phrase_rows(was: Board, now: Board) -> List<Row> {
 }
 
 fn table_lines(rows: [Row], now: Board, with_routes: Bool) -> List<List<Text>> {
-  claim shows_rows(result, rows, with_routes)
+  proved require every row in rows { is_fewest(now, row.phrase, row.after) }
+  claim shows_rows(result, rows, now, with_routes)
 
   found = if with_routes { routes.phrase_routes(now) } else { Map() }
   var lines: List<List<Text>> = [heading]
@@ -106,9 +107,13 @@ fn change_text(row: Row) -> Text {
 }
 
 fn route_text(route: read List<Press>?) -> Text {
+  claim if route is some(all) { result.bytes == spelled(all) } else { result == "-" }
+
   known = route else return "-"
   var text = ""
   for i, press in known {
+    invariant text.bytes == spelled(known[..i])
+
     if i > 0 { text.push(' ') }
     text.add("r{press.row}c{press.column}")
   }
@@ -149,23 +154,38 @@ spec fn is_true_row(row: Row, was: Board, now: Board) -> Bool {
 }
 
 // Each number is under its own heading.
-spec fn shows_rows(lines: [List<Text>], rows: [Row], with_routes: Bool) -> Bool {
+spec fn shows_rows(lines: [List<Text>], rows: [Row], now: Board, with_routes: Bool) -> Bool {
   lines.size == rows.size + 1
     and (if with_routes {
       lines[0] == ["Phrase", "Uses", "Before", "After", "Change", "Route"]
     } else {
       lines[0] == ["Phrase", "Uses", "Before", "After", "Change"]
     })
-    and every i, row in rows { shows_row(lines[i + 1], row, with_routes) }
+    and every i, row in rows { shows_row(lines[i + 1], row, now, with_routes) }
 }
 
-spec fn shows_row(line: [Text], row: Row, with_routes: Bool) -> Bool {
+spec fn shows_row(line: [Text], row: Row, now: Board, with_routes: Bool) -> Bool {
   line.size == 5 + Int(with_routes)
     and shows_phrase(line[0], row.phrase)
     and line[1] == signed_decimal(row.uses)
     and shows_count(line[2], row.before)
     and shows_count(line[3], row.after)
     and shows_change(line[4], row)
+    and (not with_routes or shows_route(line[5], row, now))
+}
+
+// Pressing the route from home says the row's phrase, in the presses that the row shows.
+spec fn shows_route(text: [u8], row: Row, now: Board) -> Bool {
+  after = row.after else return text == "-"
+  any route: List<Press> {
+    text == spelled(route) and says(now, home_page, route, row.phrase) and route.size == after
+  }
+}
+
+spec fn spelled(route: [Press]) -> [u8] {
+  last = route.last() else return []
+  earlier = if route.size == 1 { [] } else { spelled(route[..route.size - 1]) + " ".bytes }
+  earlier + "r".bytes + signed_decimal(last.row) + "c".bytes + signed_decimal(last.column)
 }
 
 // A phrase that a table would draw in 40 columns or fewer is whole, and any other is cut to fit.
