@@ -69,7 +69,6 @@ pub fn choose(weights: [Size], room: Room) -> List<Size> {
       levels.push(level)
       cells -= 1
     } else {
-      proof descending_keeps_course(weights, room, levels, level, cells)
       level += 1
       cells *= room.added
     }

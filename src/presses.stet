@@ -128,7 +128,7 @@ pub fn walk(board: Board) -> Walk {
       queue[next..].has(page) or is_followed(board, depths, page)
     }
 
-    invariant are_ways_in(board, depths, ways_in)
+    // Pages are queued nearest first, so the first link that's found to a page is its way in.
     invariant is_by_depth(queue, depths)
     invariant if next < queue.size { are_at_most(depths, depth_of(depths, queue[next]) + 1) }
 

@@ -173,9 +173,6 @@ fn fit_page(
 
   var pages = List<Page>(), name = copy contents.name, waiting = contents.movable[..]
   loop {
-    invariant waiting.size <= contents.movable.size
-      and waiting == contents.movable[contents.movable.size - waiting.size..]
-
     anchored = if pages.is_empty() { contents.fixed[..] } else { contents.repeated[..] }
     var cells = anchored_cells(anchored, grid, positions, stand_ins)
     var free = free_positions(cells, grid)

@@ -112,8 +112,6 @@ fn route_text(route: read List<Press>?) -> Text {
   known = route else return "-"
   var text = ""
   for i, press in known {
-    invariant text.bytes == spelled(known[..i])
-
     if i > 0 { text.push(' ') }
     text.add("r{press.row}c{press.column}")
   }

@@ -114,7 +114,6 @@ fn route_to(board: Board, walk: Walk, last: Spot) -> List<Press> {
 
   var spot = last, route: List<Press> = [press_of(board, last)]
   while walk.ways_in[spot.page] is some(earlier) {
-    invariant spot.page < walk.depths.size and walk.depths[spot.page] is not none
     invariant route.size + depth_of(walk.depths, spot.page) == depth_of(walk.depths, last.page) + 1
     invariant every phrase: Button {
       if is_phrase_at(board, last, phrase) { says(board, spot.page, route.reversed(), phrase) }

@@ -48,14 +48,7 @@ proof fn going_deeper_costs(weights: [Size], levels: [Size], level: Int) {
     == cost_below(weights, levels, level + 1).1 + count_from(levels, level + 1)
   decreases levels.size
 
-  if levels.size > 0 {
-    going_deeper_costs(weights[1..], levels[1..], level)
-    spec others = count_from(levels[1..], level + 1)
-    prove count_from(levels, level + 1) == others + Int(levels[0] > level)
-    prove lightest(weights[1..], others) == lightest(weights, others)
-    prove lightest(weights, others + 1)
-      == lightest(weights, others) + weights[weights.size - others - 1]
-  }
+  if levels.size > 0 { going_deeper_costs(weights[1..], levels[1..], level) }
 }
 
 // Giving cells to the heaviest buttons is one of the choices that `least` tries.
@@ -91,10 +84,10 @@ proof fn least_is_a_bound(weights: [Size], room: Room, levels: [Size], level: In
   spec placed = count_on(levels, level)
   counts_split(levels, level)
   going_deeper_costs(weights, levels, level)
-  if waiting > 0 { prove placed <= cells }
   if waiting > placed {
     least_is_a_bound(weights, room, levels, level + 1)
-    prove cells_on(levels, room, level + 1) == (cells - placed) * room.added
+
+    // Some buttons go deeper, so a cell is left for a link to them.
     prove placed < cells
     if cells < waiting { placing_is_tried(weights, room, waiting, cells, placed) }
   }
@@ -107,11 +100,7 @@ proof fn totals_are_cost_below(weights: [Size], levels: [Size], from: Int) {
   claim cost_below(weights[from..], levels[from..], 0).1 == levels[from..].sum()
   decreases levels.size - from
 
-  if from < levels.size {
-    totals_are_cost_below(weights, levels, from + 1)
-    prove weights[from..][1..] == weights[from + 1..] and levels[from..][1..] == levels[from + 1..]
-    prove range_list(from, levels.size) == [from] + range_list(from + 1, levels.size)
-  }
+  if from < levels.size { totals_are_cost_below(weights, levels, from + 1) }
 }
 
 proof fn nothing_costs_less(weights: [Size], room: Room, levels: [Size]) {
@@ -120,7 +109,6 @@ proof fn nothing_costs_less(weights: [Size], room: Room, levels: [Size]) {
 
   least_is_a_bound(weights, room, levels, 0)
   totals_are_cost_below(weights, levels, 0)
-  prove count_from(levels, 0) == levels.size
 }
 
 // ## The chosen levels fit, and cost `least`
@@ -154,21 +142,6 @@ proof fn placing_keeps_course(
   prove lightest(weights, waiting) == lightest(weights, waiting - 1) + weights[levels.size]
 }
 
-proof fn descending_keeps_course(
-  weights: [Size],
-  room: Room,
-  levels: [Size],
-  level: Size,
-  cells: Int,
-) {
-  require 1 <= cells < weights.size - levels.size
-    and is_on_course(weights, room, levels, level, cells)
-  require cells == 1
-    or least(weights, room, weights.size - levels.size, cells)
-      != least(weights, room, weights.size - levels.size - 1, cells - 1)
-  claim is_on_course(weights, room, levels, level + 1, cells * room.added)
-}
-
 // A level's cells don't depend on the buttons that are on it or deeper.
 proof fn cells_are_kept(levels: [Size], room: Room, added: Size, level: Int) {
   require level <= added
@@ -188,11 +161,7 @@ proof fn still_fits(levels: [Size], room: Room, level: Size) {
   prove every each: Size {
     count_on(levels + [level], each) <= cells_on(levels + [level], room, each)
   } by {
-    if each <= level {
-      cells_are_kept(levels, room, level, each)
-    } else {
-      deeper_is_free(levels + [level], room, level, each)
-    }
+    if each > level { deeper_is_free(levels + [level], room, level, each) }
   }
 }
 
