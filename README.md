@@ -31,6 +31,22 @@ keep every word.
     🍵 tea     🍕 pizza     🍞 toast      🆘 help*
     [🏠 Home]  ✋ I'm full  🍫 chocolate  [⏩ Food 2]
 
+A page's added pages form a chain, which can get long. With `refit --branch`, a page can open
+several added pages, and those can open more. Each link shows the highest ranked button behind it,
+as in "⏩ Food 2: 🍨 ice cream". Buttons rank by weight, which is their uses, but a link weighs the
+uses of the phrases that it leads to if that's more. The added links between a button and its old
+page are its level, and each page gets the least total of weight times level. Each page is branched
+by itself, so the whole board's average isn't always the lowest possible. Pins, the home button, the
+pages that fit and the refusals are the same as without the option.
+
+With `--branch`, the report also has the cells to press on the new board, by row and column from 1.
+A route is never cut, and a phrase that's out of reach has "-":
+
+    Phrase                      Uses  Before  After  Change  Route
+    👍 yes                      1250       1      1          r1c1
+    💧 water                     240       2      2          r1c3 r1c2
+    😔 sorry                      35       1      3      +2  r2c1 r2c3 r1c2
+
 Pinned links with the same words and symbol are one pin, with one position on every page. So a
 pinned "Back" stays in its place, though each copy opens its own page and keeps its own count of
 uses. A phrase, or a link that isn't pinned, never joins them. There's one limit: if some page has
@@ -50,14 +66,14 @@ has no permissions, such as a FAT memory stick, can't keep it private.
 
 ## How sure it is
 
-**Checked on every refit,** before anything is saved. It's proved that `refit` saves only a board
-that passed the check, and that passing means all of these. That the layout always passes is only
-tested, and if it didn't, the program would panic and write nothing.
+**Checked on every refit,** with or without `--branch`, before anything is saved. It's proved that
+`refit` saves only a board that passed the check, and that passing means all of these. That the
+layout always passes is only tested, and if it didn't, the program would panic and write nothing.
 - Every phrase that she could reach is still reachable, with exactly the same words and symbol,
   and no other phrase is.
-- Each old page's buttons are all on that page or on the chain of pages that were added for it,
-  with the same counts of use. A link still opens the same page. The only new buttons are unused
-  links to home or to the chain's added pages.
+- Each old page's buttons are all on that page or on the pages that were added for it, with the same
+  counts of use. Links lead from it to all of those pages, in a chain unless it's branched. A link
+  still opens the same page. The only new buttons are unused links to home or to those added pages.
 - Each pinned button is still pinned, is still on its pages, and has one position on all of them.
   Pinned links with the same words and symbol share one position, unless a page of the new board has
   two of them.
@@ -71,6 +87,12 @@ tested, and if it didn't, the program would panic and write nothing.
   from home before and after, and the difference. It has "-" for a count only if the phrase is out
   of reach. A library measures and cuts the phrases and pads the columns. That, the order of the
   lines and the summary below them are only tested.
+- Pressing a route in the report, from home on the new board, says that line's phrase and nothing
+  else, in the presses under "After". Which of the equally short routes it is, is only tested.
+- Given a page's weights and its free cells, the levels that are chosen fit. No others that fit have
+  a smaller total of weight times level, or the same total and a smaller total of levels. No button
+  is deeper than one that ranks below it. Working out the weights, the ties in rank and the free
+  cells, and putting each button on a page at its level, are only tested.
 - `refit` writes to standard output only after it has saved. If it succeeds, that output is exactly
   the report on the board that it read from the old file and the board that it saved in the new one.
 - The bytes that are saved read back as exactly that board.
@@ -89,10 +111,13 @@ tested, and if it didn't, the program would panic and write nothing.
 - Which button leads home, and which buttons are on each page, so that the most used ones stay. If
   one button already leads home from every page, and no link like it goes elsewhere, no page is
   given another. Every page has a way home that shows something, unless she already had the same
-  blank one on every page besides home.
+  blank one on every page besides home, on a board with more than a home page.
 - Nearness. No other arrangement of a page's ordinary buttons moves them less. A pin or the home
   button gets a nearer cell whenever those in its way can move aside for less than it gains. If they
   all meet on one page they have the best arrangement, and otherwise there may be a better one.
+- With `--branch`: each button's weight and route, that the saved pages have the least totals, what's
+  on each added page, its name and its one link, and nearness by weight. Refusals, pins, the home
+  button and the pages that fit are compared with a refit without the option.
 
 **Tested in other ways, and not proved:** that damage changes the checksum, that the file matches
 FORMAT.md, that a crash or a power cut leaves a whole new file or none, that the new file is

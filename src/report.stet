@@ -83,7 +83,7 @@ fn table_lines(rows: [Row], now: Board, with_routes: Bool) -> List<List<Text>> {
 }
 
 // It's measured as the table will draw it, where a control character, such as a line break, becomes
-// a mark that takes a column.
+// a mark that takes a column. A link to a branch shows its lead in the same way.
 pub fn phrase_text(phrase: Button) -> Text {
   label = phrase.label()
   drawn = unicode.format_table([[label]], []).trim_suffix("\n")
