@@ -1,9 +1,9 @@
 # Notes
 
 ## Open questions
-- **With `--branch`, may a page be left with only pins and added links?** If a full page's buttons
-  weigh about the same, the least total puts an added link in every free cell, so even her most used
-  button moves. The ticket asks for that least total, so I took it to change rule 4.
+- **May `--replace` replace the board that's being refitted?** The ticket says that any file at NEW
+  is replaced, but rule 6 says that her old file is never changed, and the ticket doesn't name that
+  rule. So I kept it: if NEW is the old file, under any name or through a link, the exit code is 3.
 
 ## Rules that must always hold
 1. Everything that I could say before, I can still say, with exactly the same words and symbol.
@@ -13,14 +13,16 @@
 4. The buttons that I use most stay on their page, near where they were. With `--branch` they go by
    weight, and a button is never deeper than one that ranks below it.
 5. The presses that I'm shown for a phrase are the fewest that it really takes from home.
-6. My old file is never changed, a damaged file is never refitted, and the new file holds exactly
-   the board that was reported.
+6. My old file is never changed, even with `--replace`. A damaged file is never refitted, and the
+   new file holds exactly the board that was reported.
 7. My counts of use are kept, each link opens the page that it did, and I'm given no new phrase.
 8. If a refit is refused, the reason that I'm given is true.
-9. Nobody else on the computer can read my new board until I let them.
+9. Nobody else on the computer can read my new board until I let them, whatever file it replaced.
 10. My board keeps every phrase whole, however the report shortens it.
 11. Pressing a phrase's route from home says that phrase, in the presses that I'm shown.
 12. No other way of branching a page has a smaller total of weight times level.
+13. After any run, even one that's cut short, NEW is either just as it was or the whole new board.
+14. Without `--replace`, no file is ever replaced.
 
 ## Other rules
 - A press is one link or one phrase, counted from the home page. A phrase is its words and its symbol.
@@ -81,3 +83,10 @@
   they were filled. A name that's skipped for one of them isn't given to a later one.
 - An added link has "⏩", its page's name, ": " and its lead's symbol and words, which are cut as in
   the report. So if they're cut, a line break or a tab in them becomes "�".
+
+### With `--replace`
+- NEW is looked at last, so a refusal or a bad input is reported even if NEW couldn't be replaced.
+- A read-only file is replaced too. The new board belongs to whoever ran the refit.
+- If NEW is a symbolic link, the file that it leads to is replaced or created, and the link stays.
+- A pipe or a device can't be replaced, and nor can a name such as /dev/stdout, wherever it leads.
+- The board is saved before the report is printed, so it stays if the report can't be written.
