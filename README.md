@@ -36,8 +36,10 @@ several added pages, and those can open more. Each link shows the highest ranked
 as in "⏩ Food 2: 🍨 ice cream". Buttons rank by weight, which is their uses, but a link weighs the
 uses of the phrases that it leads to if that's more. The added links between a button and its old
 page are its level, and each page gets the least total of weight times level. Each page is branched
-by itself, so the whole board's average isn't always the lowest possible. Pins, the home button, the
-pages that fit and the refusals are the same as without the option.
+by itself, so the whole board's average isn't always the lowest possible. If a full page's buttons
+weigh about the same, it may be left with only pins, the home button and added links, so that even
+its most used button moves. Pins, the home button, the pages that fit and the refusals are the same
+as without the option.
 
 With `--branch`, the report also has the cells to press on the new board, by row and column from 1.
 A route is never cut, and a phrase that's out of reach has "-":

@@ -215,6 +215,11 @@ test "of buttons that weigh the same, the earlier stays, and not the more used" 
     == "A: a:9 b:9 b>1 A_2:_c>2"
 }
 
+test "a page whose buttons weigh about the same may be left with only pins and added links" {
+  expect branched(["p a:5 b:5 c:5 d:5 e:5 f:6"], one_by_four, pins: "p")[0]
+    == "A: A_2:_a>1 p A_3:_c>2 A_4:_f>3"
+}
+
 test "a page that fits is placed by uses, even if one of its links weighs more" {
   expect branched(["b>1 a:5 . . . . . . .", "top>0 tea:900 ."], one_by_three)[0] == "A: a:5 b>1 ."
 }
