@@ -12,9 +12,11 @@ import ./refit { NewGrid }
 import ./refusals { Refusal }
 import ./report
 
-// No file is ever replaced, since it may be the only copy of a board that she speaks with.
-claim never uses files except [files.read, io.save_new]
+// A file may be the only copy of a board that she speaks with. So every save is all or nothing, and
+// only `io.save_private` can take a name that's in use.
+claim never uses files except [files.read, io.save_new, io.save_private]
 claim never uses io.save_new except [save_board]
+claim never uses io.save_private except [save_board]
 
 // Refits a talking board to larger buttons.
 data Options { command: Command }
@@ -27,6 +29,7 @@ type Command =
 data RefitOptions {
   grid: NewGrid,  // the new grid, as in 3x4
   branch: Bool,   // let a page open several added pages, and show each phrase's route
+  replace: Bool,  // replace a file that's already at NEW, unless it's BOARD itself
 }
 
 Options is cli.Cli { command as "COMMAND" }
@@ -34,6 +37,9 @@ RefitOptions is cli.Cli { grid as "--grid ROWSxCOLUMNS" }
 
 // The ways that a run can fail. Each one holds the message for the user.
 type Failure = refused(Text) | bad_input(Text) | write_failed(Text)
+
+// What a save does if its name is in use. `source` is the old board's file, which it must spare.
+type IfTaken = refuse | replace(source: Path)
 
 fn read_file(path: Path) -> List<u8> {
   io.read(path) catch e { fail Failure.bad_input("{e}") }
@@ -49,11 +55,33 @@ fn load_board(path: Path) -> Board {
   }
 }
 
-fn save_board(path: Path, board: Board) {
-  claim before io.save_new(to, file, _) { to == path and board_file.decode(file) == board }
-  claim if succeeds { io.save_new returned _ }
+// A save writes straight into such a name, even if it leads to a file, as /dev/stdout may.
+fn is_device_name(name: Str) -> Bool {
+  (name.starts_with("/dev/") and not name.starts_with("/dev/shm/")) or name.starts_with("/sys/")
+}
 
-  io.save_new(path, board_file.encode(board)) catch e { fail Failure.write_failed("{e}") }
+fn replace_file(path: Path, file: [u8], source: Path) {
+  kind = io.stat(path)?.kind else :file  // A link that leads nowhere is given a file.
+  if kind == :folder { fail io.error(path, :is_folder) }
+  if kind != :file or is_device_name(path.display()) { fail io.error(path, :not_file) }
+  if io.is_same_file(source, path) {
+    fail Failure.write_failed("\"{path}\": it's the old board, which is never replaced")
+  }
+
+  // `io.save` would keep the mode of the file that's there, which may let others read it.
+  io.save_private(path, file)
+}
+
+fn save_board(path: Path, board: Board, if_taken: IfTaken) {
+  claim before io.save_new(to, file, _) { to == path and board_file.decode(file) == board }
+  claim before io.save_private(to, file) { to == path and board_file.decode(file) == board }
+  claim if succeeds { io.save_new returned _ or io.save_private returned _ }
+
+  file = board_file.encode(board)
+  io.save_new(path, file) catch e {
+    (:exists, :replace(source)) = (e.reason, if_taken) else fail Failure.write_failed("{e}")
+    replace_file(path, file, source) catch io.Error(why) { fail Failure.write_failed("{why}") }
+  }
 }
 
 fn print(text: Str) {
@@ -64,8 +92,8 @@ fn print(text: Str) {
   }
 }
 
-fn refit_file(source: Path, new: Path, grid: NewGrid, shape: Shape) {
-  claim before save_board(_, saved) {
+fn refit_file(source: Path, new: Path, grid: NewGrid, shape: Shape, may_replace: Bool) {
+  claim before save_board(_, saved, _) {
     last load_board returned loaded and promises.keeps_promises(loaded, saved, grid, shape)
   }
 
@@ -77,7 +105,7 @@ fn refit_file(source: Path, new: Path, grid: NewGrid, shape: Shape) {
   claim save_board.calls.size <= 1
   claim if succeeds {
     any load_board(from) returned loaded {
-      any save_board(to, saved) returned _ {
+      any save_board(to, saved, _) returned _ {
         from == source
           and to == new
           and io.printed() == report.compare(loaded, saved, with_routes: shape == :tree).bytes
@@ -90,7 +118,7 @@ fn refit_file(source: Path, new: Path, grid: NewGrid, shape: Shape) {
     fail Failure.refused(explain(refusal, grid))
   }
 
-  save_board(new, now)
+  save_board(new, now, if may_replace { :replace(source) } else { :refuse })
   print(report.compare(was, now, with_routes: shape == :tree))
 }
 
@@ -111,13 +139,15 @@ fn pack(source: Path, new: Path) {
     fail Failure.bad_input("{source}: {e.message}")
   }
 
-  save_board(new, board)
+  save_board(new, board, :refuse)
 }
 
 fn run(command: Command) {
   match command {
-    :refit(file, new, options) =>
-      refit_file(file.path(), new.path(), options.grid, if options.branch { :tree } else { :chain })
+    :refit(file, new, options) => {
+      shape: Shape = if options.branch { :tree } else { :chain }
+      refit_file(file.path(), new.path(), options.grid, shape, may_replace: options.replace)
+    }
     :show(file) => print(drawing.draw(load_board(file.path())))
     :pack(source, new) => pack(source.path(), new.path())
   }
