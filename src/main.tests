@@ -508,3 +508,33 @@ test "only refit takes --replace" with scenarios {
       == failure(2, "unknown option --replace (see --help)")
   })
 }
+
+test "whatever fails, --replace leaves the earlier file or the whole new board" with scenarios {
+  with_tool(() => {
+    if each(true, false) { scenarios.write_file("new", "an earlier try") }
+    check_all_or_nothing("refit old new --grid 3x4 --replace")
+  })
+}
+
+test "on a full disk, --replace says so and leaves the folder as it was" with scenarios {
+  with_tool(() => {
+    scenarios.write_file("new", "an earlier try")
+    names = io.list_names(".")
+    scenarios.set_disk_fault(:full)
+    expect run_command("refit old new --grid 3x4 --replace")
+      == failure(3, `"new": the disk is full`)
+    expect scenarios.read_file("new") == "an earlier try" and io.list_names(".") == names
+  })
+}
+
+test "two refits at once, with --replace on either or both, end as if they took turns"
+    with scenarios {
+  with_tool(() => {
+    if each(true, false) { scenarios.write_file("new", "an earlier try") }
+    (first, second) = each(("--replace", "--replace"), ("--replace", ""), ("", "--replace"))
+    scenarios.check_concurrent(
+      "refit old new --grid 3x4 {first}",
+      "refit old new --grid 2x3 {second}",
+    )
+  })
+}

@@ -222,3 +222,8 @@ for options in [], ["--branch"]:
     check(20, (32, 32), (2, 3), *options)
     check(3, (32, 32), (31, 31), *options)
 check_back_and_speech(2000)
+
+# The file that's replaced is longer than the new board.
+with open("new", "wb") as earlier:
+    earlier.truncate(100_000_000)
+check(2000, (7, 12), (3, 4), "--replace")

@@ -34,7 +34,28 @@ test ! -e tiny.board
 cp old.board copy.board
 ln -s old.board link.board
 expect_exit 3 "$PROGRAM" refit old.board link.board --grid 3x4
+expect_exit 3 "$PROGRAM" refit old.board link.board --grid 3x4 --replace
+expect_exit 3 "$PROGRAM" refit link.board "$PWD/old.board" --grid 3x4 --replace
+expect_exit 3 "$PROGRAM" refit /dev/stdin old.board --grid 3x4 --replace < old.board
 cmp old.board copy.board
+
+# --replace follows a link, even one that leads nowhere yet, and leaves no other file behind.
+mkdir tries
+ln -s try.board tries/latest
+expect_exit 0 "$PROGRAM" refit old.board tries/latest --grid 2x3 --replace
+expect_exit 0 "$PROGRAM" refit --replace old.board tries/latest --grid 3x4
+cmp tries/try.board new.board
+test -L tries/latest
+test "$(ls -A tries | wc -l)" -eq 2
+
+# It writes nothing into a folder, a pipe or a device. Here /dev/stdout leads to the file out.
+mkfifo pipe
+ln -s /dev/null null
+for name in tries pipe null /dev/null /dev/stdout /./dev/stdout /dev/stderr; do
+  expect_exit 3 "$PROGRAM" refit old.board $name --grid 3x4 --replace
+  expect_text err "${name#/.}\": it's a "
+  test ! -s out
+done
 
 # A new board is its owner's alone, whatever the umask.
 for mask in 000 022 077; do
@@ -43,7 +64,10 @@ for mask in 000 022 077; do
     expect_exit 0 "$PROGRAM" pack maya.json packed$mask
     chmod 666 old.board
     expect_exit 0 "$PROGRAM" refit old.board fitted$mask --grid 3x4
-    ls -l packed$mask fitted$mask | cut -c 1-10 | uniq > modes
+    cp old.board replaced$mask
+    chmod 666 replaced$mask
+    expect_exit 0 "$PROGRAM" refit old.board replaced$mask --grid 3x4 --replace
+    ls -l packed$mask fitted$mask replaced$mask | cut -c 1-10 | uniq > modes
     test "$(cat modes)" = -rw------- || { echo "umask $mask gave $(cat modes)"; exit 1; }
   )
 done
