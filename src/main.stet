@@ -18,6 +18,13 @@ claim never uses files except [files.read, io.save_new, io.save_private]
 claim never uses io.save_new except [save_board]
 claim never uses io.save_private except [save_board]
 
+// Only `refit --replace` replaces a file, and then only the one at NEW.
+claim before io.save_private(to, _) {
+  last cli.read<Options> returned Options { command: :refit(_, new, options) }
+    and options.replace
+    and to == new.path()
+}
+
 // Refits a talking board to larger buttons.
 data Options { command: Command }
 
@@ -95,6 +102,11 @@ fn print(text: Str) {
 fn refit_file(source: Path, new: Path, grid: NewGrid, shape: Shape, may_replace: Bool) {
   claim before save_board(_, saved, _) {
     last load_board returned loaded and promises.keeps_promises(loaded, saved, grid, shape)
+  }
+
+  // The file that her old board was read from is never the one that's replaced.
+  claim before io.save_private(to, _) {
+    any load_board(from) returned _ { last io.is_same_file(from, to) returned false }
   }
 
   // She's shown a report only once the new board has been saved.
