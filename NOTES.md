@@ -90,3 +90,5 @@
 - If NEW is a symbolic link, the file that it leads to is replaced or created, and the link stays.
 - A pipe or a device can't be replaced, and nor can a name such as /dev/stdout, wherever it leads.
 - The board is saved before the report is printed, so it stays if the report can't be written.
+- Of runs that replace one file at once, the last to finish wins. If a run without the option is
+  saving to NEW just then, the one with it may stop with "it's busy", and exit code 3.

@@ -68,7 +68,7 @@ fn is_device_name(name: Str) -> Bool {
 }
 
 fn replace_file(path: Path, file: [u8], source: Path) {
-  kind = io.stat(path)?.kind else :file  // A link that leads nowhere is given a file.
+  kind = io.stat(path)?.kind else :file  // A name that leads nowhere is given a file.
   if kind == :folder { fail io.error(path, :is_folder) }
   if kind != :file or is_device_name(path.display()) { fail io.error(path, :not_file) }
   if io.is_same_file(source, path) {
@@ -85,9 +85,13 @@ fn save_board(path: Path, board: Board, if_taken: IfTaken) {
   claim if succeeds { io.save_new returned _ or io.save_private returned _ }
 
   file = board_file.encode(board)
-  io.save_new(path, file) catch e {
-    (:exists, :replace(source)) = (e.reason, if_taken) else fail Failure.write_failed("{e}")
-    replace_file(path, file, source) catch io.Error(why) { fail Failure.write_failed("{why}") }
+  {
+    match if_taken {
+      :refuse => io.save_new(path, file)
+      :replace(source) => replace_file(path, file, source)
+    }
+  } catch io.Error(e) {
+    fail Failure.write_failed("{e}")
   }
 }
 

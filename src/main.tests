@@ -452,6 +452,18 @@ test "whatever NEW held, --replace saves and reports as a refit to an unused nam
   })
 }
 
+test "if nothing is there, --replace makes no difference, even if NEW can't be made"
+    with scenarios {
+  with_tool(() => {
+    new = each("new", "nowhere/new", "old/new", "new/")
+    plain = run_command("refit old {new} --grid 3x4")
+    saved = read_file_bytes("new")
+    io.remove("new")
+    expect run_command("refit old {new} --grid 3x4 --replace") == plain
+    expect read_file_bytes("new") == saved
+  })
+}
+
 test "a refusal or a bad input is the same with --replace, and leaves NEW as it was"
     with scenarios {
   with_tool(() => {
@@ -535,6 +547,8 @@ test "two refits at once, with --replace on either or both, end as if they took 
     scenarios.check_concurrent(
       "refit old new --grid 3x4 {first}",
       "refit old new --grid 2x3 {second}",
+      // A run with the option gives way to one without it that's in the middle of its save.
+      busy: if first == "" { ["it's busy"] } else { [] },
     )
   })
 }

@@ -48,6 +48,17 @@ cmp tries/try.board new.board
 test -L tries/latest
 test "$(ls -A tries | wc -l)" -eq 2
 
+# Runs that replace one file at once don't get in each other's way.
+for round in $(seq 50); do
+  for run in 1 2 3 4; do
+    "$PROGRAM" refit old.board raced.board --grid 3x4 --replace > /dev/null 2>> race_errors &
+  done
+  wait
+  cmp raced.board new.board
+  if [ $((round % 2)) = 0 ]; then rm raced.board; fi
+done
+test ! -s race_errors || { cat race_errors; exit 1; }
+
 # It writes nothing into a folder, a pipe or a device. Here /dev/stdout leads to the file out.
 mkfifo pipe
 ln -s /dev/null null
