@@ -31,6 +31,19 @@ keep every word.
     🍵 tea     🍕 pizza     🍞 toast      🆘 help*
     [🏠 Home]  ✋ I'm full  🍫 chocolate  [⏩ Food 2]
 
+`refit` refuses a name that's in use. To try another grid under the same name, add `--replace`:
+
+    tmp/main refit tmp/old.board tmp/new.board --grid 2x3 --replace
+
+That replaces the file at NEW, whatever it held, with no question and no backup. The board and the
+report are the same as for an unused name. NEW is left as it was if the refit is refused, if the
+input is bad, or if NEW can't be replaced, as when it's a folder. The old board's own file is never
+replaced, under any of its names. `pack` and `show` don't take the option.
+
+A run that's cut short leaves NEW as it was, or the whole new board. It may also leave a hidden file
+beside it, which the next save to that name removes. But on a disk with no journal, such as a FAT
+memory stick, a power cut or pulling it out during the save can lose both versions of NEW.
+
 A page's added pages form a chain, which can get long. With `refit --branch`, a page can open
 several added pages, and those can open more. Each link shows the highest ranked button behind it,
 as in "⏩ Food 2: 🍨 ice cream". Buttons rank by weight, which is their uses, but a link weighs the
@@ -60,11 +73,12 @@ pins, and may get different positions.
 
 A grid is ROWSxCOLUMNS, with sides of up to 32, and a new one needs at least 3 cells. The exit code
 is 1 if the board can't be fitted to it, 2 for a bad command line or input, and 3 if the new file or
-the output can't be written, as when that file already exists.
+the output can't be written, as when that file already exists and there's no `--replace`.
 
 A board that `refit` or `pack` writes can be read and written by its owner alone (mode 0600), from
-the moment that it's created, whatever the old file allowed. To share it, use `chmod`. A disk that
-has no permissions, such as a FAT memory stick, can't keep it private.
+the moment that it's created, whatever the old file or the one that it replaces allowed. To share it,
+use `chmod`. A disk that has no permissions, such as a FAT memory stick, can't keep it private, and
+`--replace` warns of that.
 
 ## How sure it is
 
@@ -99,7 +113,9 @@ layout always passes is only tested, and if it didn't, the program would panic a
   the report on the board that it read from the old file and the board that it saved in the new one.
 - The bytes that are saved read back as exactly that board.
 - A file is read as a board only if its signature and its checksum are right.
-- The only way that the program writes a file is by a call that refuses a name that's in use.
+- The program changes files only by two library calls, each of which saves a whole file. One refuses
+  a name that's in use. The other replaces, and is used only by `refit --replace`, only on NEW, and
+  only once the system has said that NEW isn't the file that the old board was read from.
 - If a refit is refused, the reason is true: the page does need that many cells, the pins and the
   home button can't each have one position, with look-alike links as one pin, or the copies do have
   too many uses. That's for the home button that was chosen, and choosing it is only tested. A clash
@@ -122,5 +138,6 @@ layout always passes is only tested, and if it didn't, the program would panic a
   button and the pages that fit are compared with a refit without the option.
 
 **Tested in other ways, and not proved:** that damage changes the checksum, that the file matches
-FORMAT.md, that a crash or a power cut leaves a whole new file or none, that the new file is
-private, the command line, the wording of messages, and what `pack` and `show` make.
+FORMAT.md, that a crash or a power cut leaves NEW as it was or the whole new board, that `--replace`
+leaves no other file behind and spares folders, pipes and devices, that the new file is private,
+the command line, the wording of messages, and what `pack` and `show` make.
