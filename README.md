@@ -38,7 +38,8 @@ keep every word.
 That replaces the file at NEW, whatever it held, with no question and no backup. The board and the
 report are the same as for an unused name. NEW is left as it was if the refit is refused, if the
 input is bad, or if NEW can't be replaced, as when it's a folder. The old board's own file is never
-replaced, under any of its names. `pack` and `show` don't take the option.
+replaced, under any of its names, but see the limit under "How sure it is". `pack` and `show` don't
+take the option.
 
 A run that's cut short leaves NEW as it was, or the whole new board. It may also leave a hidden file
 beside it, which the next save to that name removes. But on a disk with no journal, such as a FAT
@@ -83,8 +84,8 @@ use `chmod`. A disk that has no permissions, such as a FAT memory stick, can't k
 ## How sure it is
 
 **Checked on every refit,** with or without `--branch`, before anything is saved. It's proved that
-`refit` saves only a board that passed the check, and that passing means all of these. That the
-layout always passes is only tested, and if it didn't, the program would panic and write nothing.
+`refit` saves only a board that passed the check, and that passing means all of these. It's only
+tested that every new board passes. If one didn't, the program would crash and write nothing.
 - Every phrase that she could reach is still reachable, with exactly the same words and symbol,
   and no other phrase is.
 - Each old page's buttons are all on that page or on the pages that were added for it, with the same
@@ -92,36 +93,39 @@ layout always passes is only tested, and if it didn't, the program would panic a
   still opens the same page. The only new buttons are unused links to home or to those added pages.
 - Each pinned button is still pinned, is still on its pages, and has one position on all of them.
   Pinned links with the same words and symbol share one position, unless a page of the new board has
-  two of them.
+  two of them that open different pages.
 - Every page but home has a button that opens the home page. It's the same button on all of them,
-  and has one position.
+  and has one position. The check doesn't cover its label, so it may be one that she can't see.
 - Every page has the new grid.
 
 **Proved** for every board:
-- The report's table has exactly one line for each phrase on the old board. That line has the
-  phrase, which is whole unless it's wider than 40 columns, its uses, the fewest presses that say it
-  from home before and after, and the difference. It has "-" for a count only if the phrase is out
-  of reach. A library measures and cuts the phrases and pads the columns. That, the order of the
-  lines and the summary below them are only tested.
+- The report's table has exactly one line for each phrase on the old board. It gives the phrase, its
+  uses, the fewest presses that say it from home before and after, and the difference. A "-" means
+  that the phrase is out of reach. Measuring and cutting wide phrases, lining up the columns, the
+  order of the lines, and the page counts and averages below them are only tested.
 - Pressing a route in the report, from home on the new board, says that line's phrase and nothing
-  else, in the presses under "After". Which of the equally short routes it is, is only tested.
-- Given a page's weights and its free cells, the levels that are chosen fit. No others that fit have
-  a smaller total of weight times level, or the same total and a smaller total of levels. No button
-  is deeper than one that ranks below it. Working out the weights, the ties in rank and the free
-  cells, and putting each button on a page at its level, are only tested.
-- `refit` writes to standard output only after it has saved. If it succeeds, that output is exactly
-  the report on the board that it read from the old file and the board that it saved in the new one.
+  else, in the presses under "After". The choice among equally short routes is only tested.
+- With `--branch`, the levels that are chosen for a page's buttons fit its cells, and have the least
+  total of weight times level. In a tie, they have the least total of levels. No button is deeper
+  than one that ranks below it. Only that choice is proved. Weighing the buttons, ranking those of
+  equal weight, counting the free cells and building the pages from the levels are only tested.
+- `refit` prints its report only after it has saved. If it succeeds, it prints nothing else to
+  standard output, and the report is about the very boards that it read and saved.
 - The bytes that are saved read back as exactly that board.
 - A file is read as a board only if its signature and its checksum are right.
-- The program changes files only by two library calls, each of which saves a whole file. One refuses
-  a name that's in use. The other replaces, and is used only by `refit --replace`, only on NEW, and
-  only once the system has said that NEW isn't the file that the old board was read from.
-- If a refit is refused, the reason is true: the page does need that many cells, the pins and the
-  home button can't each have one position, with look-alike links as one pin, or the copies do have
-  too many uses. That's for the home button that was chosen, and choosing it is only tested. A clash
-  counts it as on the home page whenever that page has a button that could move to an added one. The
-  search for pins' positions may also give up, even on a board that would fit, and nothing is proved
-  about when it does.
+- Only `refit --replace` asks to replace a file, and only the one at NEW. Every other save asks for
+  a name that isn't in use. The saving itself is done by a library, and is only tested.
+- Before it replaces NEW, `refit` checks that the name you gave for the old board doesn't lead to
+  that same file. So it can't protect an old board that you pipe in, as with `cat`, or that's moved
+  to NEW during the run.
+- If a refit is refused, the reason is true: a page needs more cells than the grid has, the pins and
+  the home button can't each have one position, or a button's copies have more uses than a file can
+  hold. This has three limits:
+  - It's true for the home button that was chosen, and choosing that is only tested.
+  - The proof assumes that the home button needs a position apart from the home page's pins if that
+    page has any other buttons, since they might move to an added page.
+  - The search for pins' positions may also give up and say so, even on a board that would fit.
+    Nothing is proved about when it does.
 
 **Tested against a plain model of NOTES.md,** on random boards:
 - A refit succeeds unless it has one of those reasons, and doesn't give up on small boards. Nor
