@@ -68,3 +68,73 @@ Earlier tickets settled these, and they're still so:
 - A full 7x12 page with two pins makes a chain of 40 presses on 2x3.
 - With `--branch`, a page of 12 phrases with similar uses has only links on 2x2.
 - One page with two pinned "Back" links lets every "Back" move, even if that page is out of reach.
+
+## 2027-01-09, at abfab76
+The code is as it was for the review above, so I looked where that didn't. One more small bug. I saw
+no panic, no lost phrase or count, and no wrong number or route in a report.
+
+### What I tried
+- 48,000 random boards written straight in the binary format, each refitted three times in turn to
+  other grids, mixing chains and branches. They had pins that are on no page, and names and labels
+  like those that a refit adds. A separate model checked the choice of home button, refusals for a
+  crowded page, weights, ranks, leads, ties between routes, the averages, and nearness on branches.
+- NOTES.md's rule for the nearness of pins, look-alike links included, on 59,000 more refits.
+- Tangles of pins on up to 20,000 pages, 60,000 pages with a pin each, and full 32x32 pages of tied
+  uses. Each took under a second.
+- A kill, Ctrl-C, SIGTERM or an error at each system call from the read on, in 696 runs with and
+  without `--replace`. NEW was always as it was, or the whole new board.
+- File permissions, with root's right to ignore them dropped: a read-only NEW, and folders that
+  can't be written or listed. Also chains of links, linked folders, /dev/fd, a trailing slash, a
+  name that isn't UTF-8, closed outputs, a limit on file size, and two boards in one file.
+- Odd JSON for `pack`. Trailing spaces, Devanagari, Thai, keycaps and flags in the report's cut.
+- Not tried: FAT, shared folders, a real power cut, and a second user.
+
+### Bug: a hidden copy of her board can stay for good
+Cut a run short while another is saving to the same name. Here strace only sets the timing:
+
+    run='tmp/main refit old.board try.board --grid 3x4 --replace'
+    strace -o /dev/null -e inject=fsync:delay_enter=2s:when=1 $run &
+    sleep 1; strace -o /dev/null -e inject=fsync:signal=INT:when=1 $run
+    wait; $run; $run; ls -A
+
+**Right answer:** no hidden file is left. README.md says that a run that's cut short may leave one,
+"which the next save to that name removes", and NOTES.md allows runs that replace one file at once.
+
+**What it did:** the later runs exit with 0, and the hidden file `.try.board.…-2.saving~` is still
+there. It's a whole board that `show` reads, though only its owner can. It also outlasts deleting
+try.board and saving to that name with `pack`, or without `--replace`. With no strace, starting two
+runs together and interrupting both left one on the tenth try.
+
+### For the owner to decide
+1. **A blank link can beat a visible "🏠 Home".** Pack this, and refit it to 1x3:
+
+       {"pages": [
+         {"name": "Home", "grid": "1x1", "buttons": [
+           {"row": 1, "column": 1, "words": "Food", "opens": "Food"}]},
+         {"name": "Food", "grid": "1x5", "buttons": [
+           {"row": 1, "column": 1, "words": "tea"},
+           {"row": 1, "column": 2, "words": "toast"},
+           {"row": 1, "column": 3, "words": "soup"},
+           {"row": 1, "column": 4, "words": "Home", "symbol": "🏠", "opens": "Home"},
+           {"row": 1, "column": 5, "words": "", "opens": "Home"}]}]}
+
+   Food becomes `tea  [⏩ Food 2]  []`, and her "🏠 Home" moves to Food 3. So Food loses the way home
+   that she could see, with no warning. README.md allows it, since every page besides home had the
+   blank link. But they all had the visible one too, and NOTES.md doesn't say which wins a tie.
+2. **Swapping the two names destroys the original.** `refit try.board old.board --grid 3x4
+   --replace` exits with 0, and a later refit doesn't fold the added pages back. The ticket allows it.
+3. **A page can get two "🏠 Home page" buttons that do different things.** If hers opens another page
+   or speaks, and she has no other link to home, the added one looks exactly the same:
+   `[🏠 Home page]  [🏠 Home page]  x`. Putting a refitted board under a new home page would do that.
+4. **A link that she has never gone home by can become the home button.** A placeholder "🎮 Games" on
+   the home page that opens Home did, and so did "Delete" on a page that's out of reach. Each was the
+   only link to home, and the other pages got it in place of "🏠 Home page".
+5. **A board can be refused that another home button would fit,** as README.md's first limit on
+   refusals allows. On 1x3, page A has "yes", "no" and a link home, "Start", all pinned. B and C each
+   have a phrase and "🏠 Home". A is said to need 4 cells, though all fit with "Start" as the home
+   button. The message doesn't say which button it chose. A crowded page that's out of reach also
+   stops the whole refit.
+6. **A chain's link takes the corner from her most used button.** On a full 3x4 page refitted to 2x2,
+   "help" (5,000 uses, against 5 for each other button) goes from the bottom right to the top right.
+7. **A pin for a link to a missing page is accepted.** `pack` can't write one, but another program
+   might. If it matches a link that the refit adds, such as "⏩ Home 2", that link comes out pinned.
