@@ -39,6 +39,15 @@ expect_exit 3 "$PROGRAM" refit link.board "$PWD/old.board" --grid 3x4 --replace
 expect_exit 3 "$PROGRAM" refit /dev/stdin old.board --grid 3x4 --replace < old.board
 cmp old.board copy.board
 
+# It's safe if it's piped in, too.
+printf 'TALK1t\37\24}\0\1\4Home\1\4\1\0\0\0Z\3yes\0\0\1\0\0\0F\2no\0\0' > piped.board
+printf '\1\0\0\0$\3tea\0\0\1\0\0\0\24\4stop\0\0' >> piped.board
+cat piped.board | expect_exit 3 "$PROGRAM" refit /dev/stdin piped.board --grid 1x3 --replace
+expect_text err "\"piped.board\": it's the old board"
+test ! -s out
+expect_exit 0 "$PROGRAM" show piped.board
+printf 'Home (1x4)\nyes  no  tea  stop\n' | cmp - out
+
 # --replace follows a link, even one that leads nowhere yet, and leaves no other file behind.
 mkdir tries
 ln -s try.board tries/latest
