@@ -1,9 +1,7 @@
 # Notes
 
 ## Open questions
-- **May `--replace` replace the board that's being refitted?** The ticket says that any file at NEW
-  is replaced, but rule 6 says that her old file is never changed, and the ticket doesn't name that
-  rule. So I kept it: if NEW is the old file, under any name or through a link, the exit code is 3.
+None.
 
 ## Rules that must always hold
 1. Everything that I could say before, I can still say, with exactly the same words and symbol.
@@ -13,8 +11,8 @@
 4. The buttons that I use most stay on their page, near where they were. With `--branch` they go by
    weight, and a button is never deeper than one that ranks below it.
 5. The presses that I'm shown for a phrase are the fewest that it really takes from home.
-6. My old file is never changed, even with `--replace`. A damaged file is never refitted, and the
-   new file holds exactly the board that was reported.
+6. A refit spares my old board's file, even with `--replace`, and even if I pipe it in. A damaged
+   file is never refitted, and the new file holds exactly the board that was reported.
 7. My counts of use are kept, each link opens the page that it did, and I'm given no new phrase.
 8. If a refit is refused, the reason that I'm given is true.
 9. Nobody else on the computer can read my new board until I let them, whatever file it replaced.
@@ -87,6 +85,8 @@
 ### With `--replace`
 - NEW is looked at last, so a refusal or a bad input is reported even if NEW couldn't be replaced.
 - A read-only file is replaced too. The new board belongs to whoever ran the refit.
+- If the old board is piped in, a file of the same size that can't be read isn't replaced, since it
+  may be the old board.
 - If NEW is a symbolic link, the file that it leads to is replaced or created, and the link stays.
 - A pipe or a device can't be replaced, and nor can a name such as /dev/stdout, wherever it leads.
 - The board is saved before the report is printed, so it stays if the report can't be written.

@@ -37,9 +37,18 @@ keep every word.
 
 That replaces the file at NEW, whatever it held, with no question and no backup. The board and the
 report are the same as for an unused name. NEW is left as it was if the refit is refused, if the
-input is bad, or if NEW can't be replaced, as when it's a folder. The old board's own file is never
-replaced, under any of its names, but see the limit under "How sure it is". `pack` and `show` don't
-take the option.
+input is bad, or if NEW can't be replaced, as when it's a folder. `pack` and `show` don't take the
+option.
+
+The board that's being refitted is never replaced, under any of its names: the exit code is 3. If it
+comes from anything but an ordinary file, such as a pipe, then any file that holds exactly the bytes
+that were read counts as that board. A copy of a board that's read from its own file is replaced.
+These are the limits:
+- **Swapping the two names replaces the original.** `refit try.board old.board --replace` refits
+  try.board, so old.board is just a file at NEW.
+- A file isn't recognized if its bytes were changed on the way into the pipe, as by unzipping.
+- NEW is looked at once, just before the save. So the old board isn't protected if it's moved to NEW
+  after that, or if it's moved there during the run and another file takes its old name.
 
 A run that's cut short leaves NEW as it was, or the whole new board. It may also leave a hidden file
 beside it, which the next save to that name removes. But on a disk with no journal, such as a FAT
@@ -116,8 +125,8 @@ tested that every new board passes. If one didn't, the program would crash and w
 - Only `refit --replace` asks to replace a file, and only the one at NEW. Every other save asks for
   a name that isn't in use. The saving itself is done by a library, and is only tested.
 - Before it replaces NEW, `refit` checks that the name you gave for the old board doesn't lead to
-  that same file. So it can't protect an old board that you pipe in, as with `cat`, or that's moved
-  to NEW during the run.
+  that same file. Unless that name leads to an ordinary file, it also checks that NEW doesn't hold
+  the bytes that were read. That other files are still replaced is only tested.
 - If a refit is refused, the reason is true: a page needs more cells than the grid has, the pins and
   the home button can't each have one position, or a button's copies have more uses than a file can
   hold. This has three limits:

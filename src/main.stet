@@ -45,21 +45,36 @@ RefitOptions is cli.Cli { grid as "--grid ROWSxCOLUMNS" }
 // The ways that a run can fail. Each one holds the message for the user.
 type Failure = refused(Text) | bad_input(Text) | write_failed(Text)
 
-// What a save does if its name is in use. `source` is the old board's file, which it must spare.
-type IfTaken = refuse | replace(source: Path)
+// Where a board came from, which may be a pipe, and the bytes that were read there.
+data Source { path: Path, bytes: List<u8> }
+
+// What a save does if its name is in use. It must spare the old board, which came from `source`.
+type IfTaken = refuse | replace(source: Source)
 
 fn read_file(path: Path) -> List<u8> {
   io.read(path) catch e { fail Failure.bad_input("{e}") }
 }
 
-fn load_board(path: Path) -> Board {
+fn load_board(path: Path) -> (Board, Source) {
   claim if succeeds {
-    any io.read(from, _) returned file { from == path and board_file.decode(file) == result }
+    result.1.path == path and any io.read(from, _) returned file {
+      from == path and board_file.decode(file) == result.0 and file == result.1.bytes
+    }
   }
 
-  board_file.decode(read_file(path)) catch board_file.FileError(e) {
+  bytes = read_file(path)
+  board = board_file.decode(bytes) catch board_file.FileError(e) {
     fail Failure.bad_input("{path}: {e.message}")
   }
+
+  (board, Source { path, bytes })
+}
+
+// A pipe doesn't say which file its bytes are from, so any file that holds just those may be hers.
+fn is_old_board(path: Path, source: Source) -> Bool {
+  if io.is_same_file(source.path, path) { return true }
+  if io.stat(source.path)?.kind == :file { return false }
+  io.stat(path)?.size == source.bytes.size and io.read(path) == source.bytes
 }
 
 // A save writes straight into such a name, even if it leads to a file, as /dev/stdout may.
@@ -67,11 +82,11 @@ fn is_device_name(name: Str) -> Bool {
   (name.starts_with("/dev/") and not name.starts_with("/dev/shm/")) or name.starts_with("/sys/")
 }
 
-fn replace_file(path: Path, file: [u8], source: Path) {
+fn replace_file(path: Path, file: [u8], source: Source) {
   kind = io.stat(path)?.kind else :file  // A name that leads nowhere is given a file.
   if kind == :folder { fail io.error(path, :is_folder) }
   if kind != :file or is_device_name(path.display()) { fail io.error(path, :not_file) }
-  if io.is_same_file(source, path) {
+  if is_old_board(path, source) {
     fail Failure.write_failed("\"{path}\": it's the old board, which is never replaced")
   }
 
@@ -103,14 +118,30 @@ fn print(text: Str) {
   }
 }
 
-fn refit_file(source: Path, new: Path, grid: NewGrid, shape: Shape, may_replace: Bool) {
+spec fn is_seen_as_file(path: Path) -> Bool {
+  any io.stat(at) returned found { at == path and found?.kind == :file }
+}
+
+spec fn is_seen_to_differ(path: Path, bytes: [u8]) -> Bool {
+  (any io.stat(at) returned found { at == path and found?.size != bytes.size })
+    or any io.read(at, _) returned found { at == path and found != bytes }
+}
+
+fn refit_file(path: Path, new: Path, grid: NewGrid, shape: Shape, may_replace: Bool) {
   claim before save_board(_, saved, _) {
-    last load_board returned loaded and promises.keeps_promises(loaded, saved, grid, shape)
+    last load_board returned loaded and promises.keeps_promises(loaded.0, saved, grid, shape)
   }
 
   // The file that her old board was read from is never the one that's replaced.
   claim before io.save_private(to, _) {
     any load_board(from) returned _ { last io.is_same_file(from, to) returned false }
+  }
+
+  // Unless it came from an ordinary file, nor is one that holds the bytes that were read.
+  claim before io.save_private(to, _) {
+    any load_board(from) returned loaded {
+      is_seen_as_file(from) or is_seen_to_differ(to, loaded.1.bytes)
+    }
   }
 
   // She's shown a report only once the new board has been saved.
@@ -122,14 +153,14 @@ fn refit_file(source: Path, new: Path, grid: NewGrid, shape: Shape, may_replace:
   claim if succeeds {
     any load_board(from) returned loaded {
       any save_board(to, saved, _) returned _ {
-        from == source
+        from == path
           and to == new
-          and io.printed() == report.compare(loaded, saved, with_routes: shape == :tree).bytes
+          and io.printed() == report.compare(loaded.0, saved, with_routes: shape == :tree).bytes
       }
     }
   }
 
-  was = load_board(source)
+  (was, source) = load_board(path)
   now = refit.fit_board(was, grid, shape) catch refusal {
     fail Failure.refused(explain(refusal, grid))
   }
@@ -164,7 +195,7 @@ fn run(command: Command) {
       shape: Shape = if options.branch { :tree } else { :chain }
       refit_file(file.path(), new.path(), options.grid, shape, may_replace: options.replace)
     }
-    :show(file) => print(drawing.draw(load_board(file.path())))
+    :show(file) => print(drawing.draw(load_board(file.path()).0))
     :pack(source, new) => pack(source.path(), new.path())
   }
 }
