@@ -10,6 +10,7 @@ const back_clash: [u8] = embed "../test/back_clash.json"
 const blank_link: [u8] = embed "../test/blank_link.json"
 const branches: [u8] = embed "../test/branches.json"
 const only_home: [u8] = embed "../test/only_home.json"
+const pictures: [u8] = embed "../test/pictures.json"
 const tries: [u8] = embed "../test/tries.json"
 
 // Runs a test's commands on a machine that has the example's description, and its board in `old`.
@@ -321,6 +322,39 @@ test "a link cuts its lead's words, and a lone page's blank link isn't the way h
         Top 3 (2x2)
         drink           eat
         [🏠 Home page]  []
+
+        """,
+    }
+  })
+}
+
+test "a picture's long name is cut before the words, in the report and on a link" with scenarios {
+  with_tool(() => {
+    expect pack_and_refit(pictures, "2x2", "--branch") == CommandResult {
+      stdout: """
+        Phrase                                    Uses  Before  After  Change  Route
+        pictures/… water                            60       1      1          r1c1
+        pictures/arasaac/drinks/orange.png juice    50       1      1          r1c2
+        teacup.png I would like a cup of tea wi…    40       1      1          r2c1
+        pictures/… toast                            20       1      2      +1  r2c2 r1c2
+        pictures/… May I have some more soup, p…    10       1      2      +1  r2c2 r2c2
+        pictures/arasaac/food-and-drink/color/3…     5       1      2      +1  r2c2 r1c1
+
+        Pages: 1 before, 2 after.
+        Average presses, weighted by use: 1.00 before, 1.19 after.
+
+        """,
+    }
+
+    expect run_command("show new") == CommandResult {
+      stdout: """
+        Home (2x2)
+        pictures/arasaac/food-and-drink/color/1.png water  pictures/arasaac/drinks/orange.png juice
+        teacup.png I would like a cup of tea with milk     [⏩ Home 2: pictures/… toast]
+
+        Home 2 (2x2)
+        pictures/arasaac/food-and-drink/color/3.png   pictures/arasaac/food-and-drink/color/2.png toast
+        [🏠 Home page]                                pictures/arasaac/food-and-drink/color/4.png May I have some more soup, please?
 
         """,
     }
