@@ -4,6 +4,7 @@ import ./model { Habit, Seat, buttons_of, cells_of, habit_of, uses_of }
 import ./random_boards { Kind, blank_case, random_case }
 import ./refit { fit_board }
 import ./report
+import ./samples { with_buttons }
 
 // Returns a random board and its refit, unless that's refused.
 fn random_refit(seed: u64, kind: Kind) -> (Board, Board)? {
@@ -187,6 +188,25 @@ test "pressing a route in the report says its phrase, in the presses that it sho
     } else {
       expect after == "{route.size}"
       expect pressed(now, route) == Button { words, symbol, action: :say }
+    }
+  }
+}
+
+test "however long its lead's symbol is, an added link shows the lead's words" (
+  seed: u64,
+  symbol: Text,
+  times: u8,
+) {
+  (plain, grid) = random_case(seed, :roomy)
+  was = with_buttons(plain, button => Button { ..button, symbol: symbol.repeat(times) })
+  now = fit_board(was, grid, :tree) catch _ { return }
+  for cell in now.pages.flat_map(cells_of) {
+    if cell.button.action is :open(to) and to >= was.pages.size {
+      // The lead is on that page, or is the lead of a link there. Its words end the label.
+      last_word = cell.button.words.cut_last(' ').1 else panic("a link has a hint")
+      expect cells_of(now.pages[to]).any(behind => {
+        " {behind.button.words}".ends_with(" {last_word}") and not last_word.ends_with("…")
+      })
     }
   }
 }

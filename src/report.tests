@@ -119,6 +119,61 @@ test "the table shows as much of any phrase as fits, and no more" (lead: Lead, r
   expect shown_of(phrase(pieces.map(piece => piece.text).join(""))) == expected
 }
 
+fn text_of(pieces: [Piece]) -> Text { pieces.map(piece => piece.text).join("") }
+
+fn width_of(pieces: [Piece]) -> Int { pieces.sum(piece => piece.width) }
+
+// Returns how the report shows as many of the first pieces as fit in that many columns.
+fn start_of(pieces: [Piece], columns: Int) -> Text {
+  var start = "", width = 0
+  for piece in pieces {
+    width += piece.width
+    if width > columns { break }
+    start.add(piece.shown else piece.text)
+  }
+
+  start
+}
+
+// Any text is repeated a few times, so that it's often wide.
+type Times = Int where 1 <= it <= 8
+
+test "however long the symbol is, the table shows how the words begin" (
+  symbol: Text,
+  times: u8,
+  words: List<Piece>,
+  word_times: Times,
+) {
+  pieces = [Piece.letter] + List.filled(word_times, words).flat_map(each => each)
+  shown = shown_of(Button { words: text_of(pieces), symbol: symbol.repeat(times), action: :say })
+
+  // That's 40 columns, less 10 for the symbol, a space and "…".
+  expect shown.contains(start_of(pieces, 28))
+}
+
+type Letters = Int where 0 <= it <= 40
+
+test "a symbol is cut first just if it's over 10 columns, in a wide phrase that has words" (
+  symbol_letters: Letters,
+  symbol_rest: List<Piece>,
+  word_letters: Letters,
+  word_rest: List<Piece>,
+) {
+  symbol = symbol_rest + List.filled(symbol_letters, Piece.letter) + [Piece.letter]
+  words = List.filled(word_letters, Piece.letter) + word_rest
+  shown = shown_of(Button { words: text_of(words), symbol: text_of(symbol), action: :say })
+
+  var before = "", room = 40, rest = symbol + [Piece.space] + words
+  if not words.is_empty() and width_of(rest) > 40 and width_of(symbol) > 10 {
+    before = "{start_of(symbol, 9)}…"
+    room -= unicode.display_width(before)
+    rest = [Piece.space] + words
+  }
+
+  after = if width_of(rest) <= room { start_of(rest, room) } else { "{start_of(rest, room - 1)}…" }
+  expect shown == unicode.pad_end("{before}{after}", "Phrase".size)
+}
+
 test "no phrase makes the table wider than 69 columns" (words: Text, symbol: Text, times: u8) {
   lines = table_of(Button { words: words.repeat(times), symbol, action: :say })
   expect lines.all(line => unicode.display_width(line) <= 69)
