@@ -21,10 +21,12 @@ None.
 12. No other way of branching a page has a smaller total of weight times level.
 13. After any run, even one that's cut short, NEW is either just as it was or the whole new board.
 14. Without `--replace`, no file is ever replaced.
+15. However long a picture's name is, I'm shown how my words begin.
 
 ## Other rules
 - A press is one link or one phrase, counted from the home page. A phrase is its words and its symbol.
 - The report measures a phrase as it's shown, so a line break or a tab, shown as "�", takes a column.
+  A phrase has words unless they're empty, so even a space gets its long symbol cut first.
 - A pin's one position is a cell of the new grid. A way home is one press that says nothing.
 - Nearness is measured on the screen, between the centers of cells. Pins and the home button get
   their cells first. One of them is kept from a nearer cell only by others on its pages that have
@@ -80,7 +82,7 @@ None.
 - Added pages are named and saved level by level from the top, and within a level in the order that
   they were filled. A name that's skipped for one of them isn't given to a later one.
 - An added link has "⏩", its page's name, ": " and its lead's symbol and words, which are cut as in
-  the report. So if they're cut, a line break or a tab in them becomes "�".
+  the report. So if either is cut, a line break or a tab in them becomes "�".
 
 ### With `--replace`
 - NEW is looked at last, so a refusal or a bad input is reported even if NEW couldn't be replaced.

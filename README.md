@@ -21,8 +21,9 @@ Build it with `stet build`, which writes tmp/main. Then, to try it on the exampl
     Average presses, weighted by use: 1.26 before, 1.44 after.
 
 In the report, a phrase whose symbol and words are wider than 40 terminal columns is cut, between
-whole characters, to at most 39 and then "…". It still has its own line. The board file and `show`
-keep every word.
+whole characters, to at most 39 and then "…". If it has words, a symbol that's wider than 10 columns
+is cut first, to at most 9 and "…", as in `pictures/… water`, and that may be enough. The phrase
+still has its own line. The board file and `show` keep her buttons whole.
 
 `show` draws the pages. A link is in brackets, and a pinned button has a star:
 

@@ -9,6 +9,7 @@ import ./usage { uses_on }
 data Row { phrase: Button, uses: Int, before: Int?, after: Int? }
 
 const max_phrase_columns = 40
+const max_symbol_columns = 10  // This is only for a phrase that's too wide.
 const heading: List<Text> = ["Phrase", "Uses", "Before", "After", "Change"]
 const alignments: List<unicode.Align> = [:left, :right, :right, :right, :right, :left]
 
@@ -82,14 +83,25 @@ fn table_lines(rows: [Row], now: Board, with_routes: Bool) -> List<List<Text>> {
   lines
 }
 
-// It's measured as the table will draw it, where a control character, such as a line break, becomes
-// a mark that takes a column. A link to a branch shows its lead in the same way.
+// A picture's long name is cut first, so that it can't hide the words. A link to a branch shows its
+// lead in the same way.
 pub fn phrase_text(phrase: Button) -> Text {
   label = phrase.label()
-  drawn = unicode.format_table([[label]], []).trim_suffix("\n")
-  if unicode.display_width(drawn) <= max_phrase_columns { return label }
-  unicode.truncate(drawn, max_phrase_columns)
+  whole = drawn(label)
+  if unicode.display_width(whole) <= max_phrase_columns { return label }
+
+  symbol = drawn(phrase.symbol)
+  if phrase.words.is_empty() or unicode.display_width(symbol) <= max_symbol_columns {
+    return unicode.truncate(whole, max_phrase_columns)
+  }
+
+  shorter = Button { ..phrase, symbol: unicode.truncate(symbol, max_symbol_columns) }
+  unicode.truncate(drawn(shorter.label()), max_phrase_columns)
 }
+
+// Returns the text as the table will draw it, where a control character, such as a line break,
+// becomes a mark that takes a column.
+fn drawn(text: Text) -> Text { unicode.format_table([[text]], []).trim_suffix("\n") }
 
 fn count_text(count: Int?) -> Text {
   if count is some(known) { "{known}" } else { "-" }
@@ -186,15 +198,21 @@ spec fn spelled(route: [Press]) -> [u8] {
   earlier + "r".bytes + signed_decimal(last.row) + "c".bytes + signed_decimal(last.column)
 }
 
-// A phrase that a table would draw in 40 columns or fewer is whole, and any other is cut to fit.
+// A phrase that a table would draw in 40 columns or fewer is whole, and any other is cut to fit. If
+// it has words, a symbol of more than 10 columns is cut first.
 spec fn shows_phrase(text: [u8], phrase: Button) -> Bool {
   label = phrase.label()
-  drawn = unicode.format_table([[label]], []).trim_suffix("\n")
+  whole = unicode.format_table([[label]], []).trim_suffix("\n")
+  symbol = unicode.format_table([[phrase.symbol]], []).trim_suffix("\n")
   is_label(label, phrase)
-    and if unicode.display_width(drawn) <= 40 {
+    and if unicode.display_width(whole) <= 40 {
       text == label.bytes
+    } else if phrase.words.size > 0 and unicode.display_width(symbol) > 10 {
+      shorter = Button { ..phrase, symbol: unicode.truncate(symbol, 10, "…") }.label()
+      rest = unicode.format_table([[shorter]], []).trim_suffix("\n")
+      text == unicode.truncate(rest, 40, "…").bytes
     } else {
-      text == unicode.truncate(drawn, 40, "…").bytes
+      text == unicode.truncate(whole, 40, "…").bytes
     }
 }
 
