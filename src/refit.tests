@@ -37,6 +37,23 @@ test "on a board with only a home page, a blank link is an ordinary button" {
     == ["A: a:4 c:2 / b:3 A_2>1", "A 2: d:1 . / Home_page>0 >0"]
 }
 
+test "a link on a page that's out of reach isn't the home button" {
+  sketches = ["b>1 c>2 / . games>0:1", "tea . / . .", ". mum / . .", "delete>0:5 . / . ."]
+  expect fitted(sketches, two_by_two) == [
+    "A: b>1 c>2 / . games>0:1",
+    "B: tea . / Home_page>0 .",
+    "C: . mum / Home_page>0 .",
+    "D: delete>0:5 . / Home_page>0 .",
+  ]
+}
+
+test "nor is one that only the home page has, even if there's no other page" {
+  expect fitted(["b>1 . / . games>0:1", "tea . / . ."], two_by_two)
+    == ["A: b>1 . / . games>0:1", "B: tea . / Home_page>0 ."]
+  expect fitted(["a:4 b:3 c:2 / d:1 . games>0"], two_by_two)
+    == ["A: a:4 c:2 / b:3 A_2>1", "A 2: d:1 . / Home_page>0 games>0"]
+}
+
 test "a pin has one position, even if it had several, and is repeated on added pages" {
   sketches = ["yes:9 a:6 b:5 c:4 / d:3 e:2 . b>1:7", "f . / . yes:1"]
   expect fitted(sketches, two_by_three, pins: "yes") == [
