@@ -17,6 +17,14 @@ pub fn shows_something(button: Button) -> Bool {
   (button.words + button.symbol).char_list().any(c => not c.is_space())
 }
 
+// Some page that she can reach, besides home, has this link to home.
+pub fn can_go_home_by(board: Board, button: Button) -> Bool {
+  button.action == Action.open(0) and any index in 1..board.pages.size {
+    buttons_of(board.pages[index]).has(button)
+      and route_to(board, link => link.action == Action.open(index)) is not none
+  }
+}
+
 pub fn home_button(board: Board) -> Button {
   cells = board.pages.flat_map(cells_of)
   away = board.pages[1..]

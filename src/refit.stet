@@ -53,7 +53,7 @@ fn lay_out(board: Board, grid: NewGrid, shape: Shape) -> Board {
   }
 
   items = board.pages.map(page => placing.ranked_items(page))
-  home = way_home.home_item(items)
+  home = way_home.home_item(board, items)
   pins = Set.of(board.pins)
   var contents = List<Contents>()
   for index in 0..board.pages.size {

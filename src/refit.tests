@@ -432,6 +432,19 @@ test "if one button already leads home from every page, no page is given another
   expect fit_board(now, grid) == now
 }
 
+test "every page has the added home button, or one that she could already go home by" (
+  seed: u64,
+  kind: Kind,
+) {
+  (was, grid) = random_case(seed, kind)
+  now = fit_board(was, grid, each(:chain, :tree)) catch _ { return }
+  added = Button { words: "Home page", symbol: "🏠", action: :open(home_page) }
+  expect now.pages.size == 1 or buttons_of(now.pages[1]).any(button => {
+    (button == added or model.can_go_home_by(was, button))
+      and now.pages[1..].all(page => buttons_of(page).has(button))
+  })
+}
+
 test "every page has a way home that she can see, unless hers is blank on every page" (
   seed: u64,
   kind: Kind,

@@ -1,13 +1,25 @@
 // Chooses the button that leads home from every page.
-import ./board { Button, home_page }
+import ./board { Board, Button, home_page }
 import ./placing { Item }
+import ./presses { can_reach, has_button }
 
 // It isn't just "Home", which may be a word that she says.
 const added_button = Button { words: "Home page", symbol: "🏠", action: :open(home_page) }
 
-// Returns her own home button if she has one, as an unused copy for the pages that lack it.
-pub fn home_item(pages: [List<Item>]) -> Item {
+// She can get to some page besides home, and go home from it by this button.
+spec fn is_known_way_home(board: Board, button: Button) -> Bool {
+  button.action == :open(home_page) and any index, page in board.pages {
+    index != home_page
+      and has_button(page, button)
+      and any count: Int { can_reach(board, index, count) }
+  }
+}
+
+// Returns her own home button if she has one, as an unused copy for the pages that lack it. `pages`
+// has the buttons of each of the board's pages.
+pub fn home_item(board: Board, pages: [List<Item>]) -> Item {
   claim result.uses == 0
+  claim result.button == added_button or is_known_way_home(board, result.button)
 
   items = pages.flat_map(items => items)
   link_labels = labels(items, item => item.button.action is :open(to) and to != home_page)

@@ -1,7 +1,16 @@
-import ./samples { sketch_page }
+import ./samples { sketch_board, with_buttons }
 
-fn home_words(sketches: [Str]) -> Text {
-  home_item(sketches.map(sketch => placing.ranked_items(sketch_page("A", sketch)))).button.words
+fn home_of(board: Board) -> Item {
+  home_item(board, board.pages.map(page => placing.ranked_items(page)))
+}
+
+fn home_words(sketches: [Str]) -> Text { home_of(sketch_board(sketches)).button.words }
+
+// Returns the sketched board, with these words and this symbol on each button that's called "x".
+fn with_look(sketches: [Str], words: Str, symbol: Str) -> Board {
+  with_buttons(sketch_board(sketches), button => {
+    if button.words == "x" { Button { ..button, words, symbol } } else { button }
+  })
 }
 
 test "her own home button is used, if it always means home" {
@@ -22,29 +31,23 @@ test "a copy on the home page doesn't count, since it isn't needed there" {
 }
 
 test "if she already has the button that would be added, it keeps its place" {
-  hers = Item { button: added_button, uses: 0, place: placing.Point { x: 900, y: 100 } }
-  lookalike = Item { ..hers, button: Button { ..added_button, action: :say } }
-  expect home_item([[lookalike], [hers], []]) == hers
+  sample = with_look(["x b>1 c>2", ". . x>0", "."], "Home page", "🏠")
+  expect home_of(sample) == placing.ranked_items(sample.pages[1])[0]
 }
 
 test "a link that shows nothing is used only if every page has it already" {
   (words, symbol) = each(("", ""), ("  ", ""), ("", " "), ("\u{a0}", "\u{3000}"))
-  blank = Item {
-    button: Button { ..added_button, words, symbol },
-    uses: 9,
-    place: placing.bottom_left,
-  }
-
-  top = Item { ..blank, button: Button { ..added_button, words: "top", symbol: "" }, uses: 0 }
-  expect home_item([[], [blank], []]).button == added_button
-  expect home_item([[blank], [blank], []]).button == added_button
-  expect home_item([[], [blank], [blank], [top]]).button == top.button
-  expect home_item([[], [blank], [blank]]).button == blank.button
-  expect home_item([[blank]]).button == added_button
-  expect home_item([[blank, top]]).button == top.button
+  blank = Button { ..added_button, words, symbol }
+  top = Button { ..added_button, words: "top", symbol: "" }
+  expect home_of(with_look(["b>1 c>2", "x>0:9", "."], words, symbol)).button == added_button
+  expect home_of(with_look(["x>0:9 b>1 c>2", "x>0:9", "."], words, symbol)).button == added_button
+  expect home_of(with_look(["b>1 c>2 d>3", "x>0:9", "x>0:9", "top>0"], words, symbol)).button == top
+  expect home_of(with_look(["b>1 c>2", "x>0:9", "x>0:9"], words, symbol)).button == blank
+  expect home_of(with_look(["x>0:9"], words, symbol)).button == added_button
+  expect home_of(with_look(["x>0:9 top>0"], words, symbol)).button == top
 }
 
 test "a symbol with no words is enough to see" {
-  house = Item { button: Button { ..added_button, words: "" }, uses: 0, place: placing.bottom_left }
-  expect home_item([[], [house], []]) == house
+  sample = with_look(["b>1 c>2", "x>0", "."], "", "🏠")
+  expect home_of(sample) == placing.ranked_items(sample.pages[1])[0]
 }
