@@ -1,7 +1,11 @@
 # Notes
 
 ## Open questions
-None.
+- **Should a passed-over link stay passed over in a later refit?** A placeholder on the home page
+  that opens Home may move to an added page like any other button. She can then go home by it, so
+  the next refit may choose it over "🏠 Home page": if both are on every page besides home, and the
+  placeholder is used more, or if a link like "🏠 Home page" opens another page. I left that choice
+  as it is, as the ticket asks, so this is the one case where a second refit can change the board.
 
 ## Rules that must always hold
 1. Everything that I could say before, I can still say, with exactly the same words and symbol.
@@ -22,6 +26,7 @@ None.
 13. After any run, even one that's cut short, NEW is either just as it was or the whole new board.
 14. Without `--replace`, no file is ever replaced.
 15. However long a picture's name is, I'm shown how my words begin.
+16. The home button is "🏠 Home page", or a link that I could already go home by from another page.
 
 ## Other rules
 - A press is one link or one phrase, counted from the home page. A phrase is its words and its symbol.
@@ -43,12 +48,13 @@ None.
   last free cell. It isn't labeled "More", which is a word that she may say. There's no limit on a
   chain's length, or on the presses that a phrase takes.
 - A page's pins are repeated on its added pages, unless with the home button they'd fill over half.
-- The home button is her own link to home that's on the most other pages, and then the most used.
-  A link is passed over if its label opens another page elsewhere, as "Back" may. If some page
-  besides home lacks the link, it's also passed over if she can say that label, or if it's blank:
-  its words and symbol are empty, or only spaces of any kind, tabs or line breaks. On a board with
-  only a home page, a blank link is passed over too. If that leaves none, "🏠 Home page" is added
-  near the bottom left. Her other links to home are ordinary buttons, or pins if she pinned them.
+- The home button is her own link to home that's on the most other pages, whether or not she can
+  reach them all, and then the most used. A link is passed over unless some page that she can reach,
+  besides home, has it. So is one whose label opens another page elsewhere, as "Back" may. If some
+  page besides home lacks the link, it's also passed over if she can say that label, or if it's
+  blank: its words and symbol are empty, or only spaces of any kind, tabs or line breaks. If that
+  leaves none, "🏠 Home page" is added near the bottom left. Her other links to home are ordinary
+  buttons, or pins if she pinned them.
 - If she has pinned the home button and a link like it that opens another page, that link's page is
   given the home button too, so they stay separate pins. If only the home page has that link they're
   one pin, and its added pages have just the home button.
@@ -56,7 +62,8 @@ None.
 - Copies of one button on a page become one, with all their uses.
 - A page that couldn't be reached is refitted too, and stays out of reach.
 - A later refit treats added pages like any others, and doesn't fold them back. So to try another
-  grid, start from the original file. A second refit to the same grid changes nothing.
+  grid, start from the original file. A second refit to the same grid changes nothing, except as the
+  open question says.
 - A refit is refused if a page has no room for its pins, the home button and a link onward; if the
   pins and the home button can't each have one position; if the search for those gives up, after
   100,000 retries; or if copies of a button add up to more uses than a file can hold.

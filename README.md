@@ -73,6 +73,9 @@ A route is never cut, and a phrase that's out of reach has "-":
     💧 water                     240       2      2          r1c3 r1c2
     😔 sorry                      35       1      3      +2  r2c1 r2c3 r1c2
 
+The home button, which every page but home gets, is a link that she could already go home by from a
+page that she can reach. If she has no suitable one, it's "🏠 Home page".
+
 Pinned links with the same words and symbol are one pin, with one position on every page. So a
 pinned "Back" stays in its place, though each copy opens its own page and keeps its own count of
 uses. A phrase, or a link that isn't pinned, never joins them. There's one limit: if some page has
@@ -119,6 +122,9 @@ tested that every new board passes. If one didn't, the program would crash and w
   total of weight times level. In a tie, they have the least total of levels. No button is deeper
   than one that ranks below it. Only that choice is proved. Weighing the buttons, ranking those of
   equal weight, counting the free cells and building the pages from the levels are only tested.
+- The button that's chosen as the home button is "🏠 Home page", or a link to home that's on some
+  page that she can reach, besides home. The choice among those, and that the pages are given the
+  one that was chosen, are only tested.
 - `refit` prints its report only after it has saved. If it succeeds, it prints nothing else to
   standard output, and the report is about the very boards that it read and saved.
 - The bytes that are saved read back as exactly that board.
@@ -141,9 +147,9 @@ tested that every new board passes. If one didn't, the program would crash and w
 - A refit succeeds unless it has one of those reasons, and doesn't give up on small boards. Nor
   does it give up on dozens of pins, if they're not in a tangle.
 - Which button leads home, and which buttons are on each page, so that the most used ones stay. If
-  one button already leads home from every page, and no link like it goes elsewhere, no page is
-  given another. Every page has a way home that shows something, unless she already had the same
-  blank one on every page besides home, on a board with more than a home page.
+  one button already leads home from every page, she can reach one of those, and no link like it
+  goes elsewhere, no page is given another. Every page has a way home that shows something, unless
+  she already had the same blank one on every page besides home, and could reach one of those.
 - Nearness. No other arrangement of a page's ordinary buttons moves them less. A pin or the home
   button gets a nearer cell whenever those in its way can move aside for less than it gains. If they
   all meet on one page they have the best arrangement, and otherwise there may be a better one.

@@ -212,6 +212,7 @@ test "however long its lead's symbol is, an added link shows the lead's words" (
 }
 
 test "a second refit to the same grid changes nothing" (seed: u64, kind: Kind) {
-  (_, now) = random_refit(seed, kind) else return
+  (was, now) = random_refit(seed, kind) else return
+  if model.uncovers_home_button(was, now) { return }
   expect fit_board(now, now.pages[0].grid, each(:chain, :tree)) == now
 }

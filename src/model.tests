@@ -17,6 +17,8 @@ pub fn shows_something(button: Button) -> Bool {
   (button.words + button.symbol).char_list().any(c => not c.is_space())
 }
 
+pub const added_home_button = Button { words: "Home page", symbol: "🏠", action: :open(0) }
+
 // Some page that she can reach, besides home, has this link to home.
 pub fn can_go_home_by(board: Board, button: Button) -> Bool {
   button.action == Action.open(0) and any index in 1..board.pages.size {
@@ -30,8 +32,8 @@ pub fn home_button(board: Board) -> Button {
   away = board.pages[1..]
   own = cells.map(cell => cell.button).filter(button => {
     is_everywhere = away.all(page => buttons_of(page).has(button))
-    is_findable = (is_everywhere and away.size > 0) or shows_something(button)
-    button.action == Action.open(0) and is_findable and cells.all(other => {
+    is_findable = is_everywhere or shows_something(button)
+    can_go_home_by(board, button) and is_findable and cells.all(other => {
       other.button.label() != button.label()
         or other.button.action == Action.open(0)
         or (other.button.action is :say and is_everywhere)
@@ -45,7 +47,17 @@ pub fn home_button(board: Board) -> Button {
       button.label(),
     )
   )
-  best else Button { words: "Home page", symbol: "🏠", action: :open(0) }
+  best else added_home_button
+}
+
+// The refit moved a passed-over link from the home page to an added page, where she can go home by
+// it, and a second refit would choose it.
+pub fn uncovers_home_button(was: Board, now: Board) -> Bool {
+  next = home_button(now)
+  home_button(was) == added_home_button
+    and next != added_home_button
+    and buttons_of(was.pages[0]).has(next)
+    and not can_go_home_by(was, next)
 }
 
 // Returns the button, or if it's one pin with other links, the same one of them for each.

@@ -74,13 +74,19 @@ test "the home button may have the cell of a pin that it never meets" {
 }
 
 test "a much used pin isn't pushed aside by a little used one that has room elsewhere" {
-  sketches = [". . . . / . . a:900 . / . . . .", "yes:900 no:900 . . / . b:1 . . / top>0:50 . . ."]
+  sketches = [
+    "b>1 . . . / . . a:900 . / . . . .",
+    "yes:900 no:900 . . / . b:1 . . / top>0:50 . . .",
+  ]
   expect fitted(sketches, two_by_three, pins: "yes no a b")[1]
     == "B: yes:900 no:900 . / top>0:50 b:1 ."
 }
 
 test "the home button and a pin don't end up in each other's places" {
-  sketches = [". . . . / . a:10 b:1 . / . c:900 . .", ". . . . / . a:10 b:1 . / top>0:50 d:10 . ."]
+  sketches = [
+    "b>1 . . . / . a:10 b:1 . / . c:900 . .",
+    ". . . . / . a:10 b:1 . / top>0:50 d:10 . .",
+  ]
   expect fitted(sketches, two_by_three, pins: "a b c d")[1] == "B: . a:10 . / top>0:50 d:10 b:1"
 }
 
@@ -381,8 +387,15 @@ test "no phrase is farther than one that she uses less, or moves while there's r
 }
 
 test "a second refit to the same grid changes nothing" (seed: u64, kind: Kind) {
-  (_, now) = random_refit(seed, kind) else return
-  expect fit_board(now, now.pages[0].grid) == now
+  (was, now) = random_refit(seed, kind) else return
+  expect model.uncovers_home_button(was, now) or fit_board(now, now.pages[0].grid) == now
+}
+
+test "a passed-over link that moved to an added page may be the home button of a second refit" {
+  now = fit_board(sketch_board(["a:4 b:3 c:2 / d:2 . games>0:1", ". games>0 / . ."]), two_by_two)
+  expect sketches_of(now)[1..]
+    == ["B: . games>0 / Home_page>0 .", "A 2: d:2 . / Home_page>0 games>0:1"]
+  expect sketches_of(fit_board(now, two_by_two))[1] == "B: . . / Home_page>0 games>0"
 }
 
 test "her home button has one position, and is on every page but home" (seed: u64, kind: Kind) {
@@ -417,19 +430,23 @@ test "the linked boards often join pins, keep them separate, and clash" {
   expect joined >= 100 and separate >= 50 and clashes >= 10
 }
 
-test "if one button already leads home from every page, no page is given another" (
+test "if she can go home by a button that's on every page, no page is given another" (
   seed: u64,
   kind: Kind,
 ) {
   (was, grid) = homeward_case(seed, kind)
   if refusal_of(was, grid) is not none { return }
   now = fit_board(was, grid)
+  can_leave_home =
+    buttons_of(was.pages[home_page]).any(button => button.action is :open(to) and to != home_page)
   for index, page in was.pages {
     ways_home = buttons_of(now.pages[index]).filter(button => button.action == :open(home_page))
-    expect ways_home.all(button => buttons_of(page).has(button))
+    expect ways_home.all(button => {
+      buttons_of(page).has(button) or (not can_leave_home and button == model.added_home_button)
+    })
   }
 
-  expect fit_board(now, grid) == now
+  expect model.uncovers_home_button(was, now) or fit_board(now, grid) == now
 }
 
 test "every page has the added home button, or one that she could already go home by" (
@@ -438,9 +455,8 @@ test "every page has the added home button, or one that she could already go hom
 ) {
   (was, grid) = random_case(seed, kind)
   now = fit_board(was, grid, each(:chain, :tree)) catch _ { return }
-  added = Button { words: "Home page", symbol: "🏠", action: :open(home_page) }
   expect now.pages.size == 1 or buttons_of(now.pages[1]).any(button => {
-    (button == added or model.can_go_home_by(was, button))
+    (button == model.added_home_button or model.can_go_home_by(was, button))
       and now.pages[1..].all(page => buttons_of(page).has(button))
   })
 }
@@ -453,8 +469,8 @@ test "every page has a way home that she can see, unless hers is blank on every 
   if refusal_of(was, grid) is not none { return }
   for page in fit_board(was, grid).pages[1..] {
     expect buttons_of(page).any(button => {
-      is_known =
-        was.pages.size > 1 and was.pages[1..].all(old_page => buttons_of(old_page).has(button))
+      is_known = model.can_go_home_by(was, button)
+        and was.pages[1..].all(old_page => buttons_of(old_page).has(button))
       button.action == :open(home_page) and (model.shows_something(button) or is_known)
     })
   }

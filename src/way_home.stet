@@ -32,32 +32,49 @@ pub fn home_item(board: Board, pages: [List<Item>]) -> Item {
   }
 
   // A label such as "Back", which opens another page elsewhere, would mislead her. So would one
-  // that she can also say or can't see, unless she already has that link on every page. With only a
-  // home page, she has never found her way home by a blank one.
-  copies = items
-    .filter(item => leads_home(item) and not link_labels.has(item.button.label()))
-    .group_by(item => item.button)
-    .filter((button, _) => {
-      is_everywhere = (page_counts.get(button) else 0) == pages.size - 1
-      if button.label().is_blank() { return is_everywhere and pages.size > 1 }
-      is_everywhere or not phrase_labels.has(button.label())
-    })
-    .values()
+  // that she can also say or can't see, unless she already has that link on every page.
+  known = known_ways_home(board)
+  copies = items.filter(leads_home).group_by(item => item.button)
+  candidates = copies.keys().filter(button => {
+    is_everywhere = (page_counts.get(button) else 0) == pages.size - 1
+    label = button.label()
+    known.has(button)
+      and not link_labels.has(label)
+      and (is_everywhere or not (label.is_blank() or phrase_labels.has(label)))
+  })
 
   // She knows best the one that's on the most of those pages, and then the one that she uses most.
-  best = copies.min_by(each => {
-    button = each[0].button
-    (-(page_counts.get(button) else 0), -each.sum(item => item.uses), button.label())
+  best = candidates.min_by(button => {
+    (-(page_counts.get(button) else 0), -copies[button].sum(item => item.uses), button.label())
   })
+
+  prove every button in candidates { known.has(button) }
+  prove if best is some(button) { known.has(button) }
 
   // Even if it was passed over, she may have the very button that would be added, and know its
   // place.
-  own = best else items.filter(item => item.button == added_button)
+  own = items.filter(item => item.button == (best else added_button))
   if own.is_empty() {
     return Item { button: added_button, uses: 0, place: placing.bottom_left }
   }
 
+  prove every item in own { item.button == (best else added_button) }
   Item { ..placing.combined(own), uses: 0 }
+}
+
+fn known_ways_home(board: Board) -> Set<Button> {
+  claim every button in result { is_known_way_home(board, button) }
+
+  depths = presses.walk(board).depths
+  var known = Set<Button>()
+  for index, page in board.pages {
+    if index == home_page or depths[index] is none { continue }
+    for slot in page.cells {
+      if slot is some(cell) and cell.button.action == :open(home_page) { known.add(cell.button) }
+    }
+  }
+
+  known
 }
 
 fn leads_home(item: Item) -> Bool { item.button.action == :open(home_page) }

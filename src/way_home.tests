@@ -23,7 +23,18 @@ test "her own home button is used, if it always means home" {
 test "one that she can also say is used only if every page has it already" {
   expect home_words(["b>1 c>2", "top>0 .", "top>0 top"]) == "top"
   expect home_words(["b>1 c>2", "top>0 .", ". top"]) == "Home page"
-  expect home_words(["top>0 top"]) == "top"
+}
+
+test "a link is passed over unless a page that she can reach, besides home, has it" {
+  expect home_words([each("top>0 top", "top>0 .")]) == "Home page"
+  expect home_words(["top>0:9 b>1", "start>0 ."]) == "start"
+  expect home_words(["b>1", "start>0", "top>0:9 d>3", "top>0:9 c>2"]) == "start"
+  expect home_words(["b>1", "c>2", "top>0"]) == "top"
+}
+
+test "among the rest, a page that's out of reach counts like any other" {
+  expect home_words(["b>1", "top>0 start>0:9", "top>0 ."]) == "top"
+  expect home_words(["b>1", "top>0 top", ". ."]) == "Home page"
 }
 
 test "a copy on the home page doesn't count, since it isn't needed there" {
@@ -44,7 +55,8 @@ test "a link that shows nothing is used only if every page has it already" {
   expect home_of(with_look(["b>1 c>2 d>3", "x>0:9", "x>0:9", "top>0"], words, symbol)).button == top
   expect home_of(with_look(["b>1 c>2", "x>0:9", "x>0:9"], words, symbol)).button == blank
   expect home_of(with_look(["x>0:9"], words, symbol)).button == added_button
-  expect home_of(with_look(["x>0:9 top>0"], words, symbol)).button == top
+  expect home_of(with_look(["x>0:9 top>0"], words, symbol)).button == added_button
+  expect home_of(with_look(["x>0:9 b>1", "top>0 ."], words, symbol)).button == top
 }
 
 test "a symbol with no words is enough to see" {
