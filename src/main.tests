@@ -11,6 +11,7 @@ const blank_link: [u8] = embed "../test/blank_link.json"
 const branches: [u8] = embed "../test/branches.json"
 const only_home: [u8] = embed "../test/only_home.json"
 const pictures: [u8] = embed "../test/pictures.json"
+const strange_ways: [u8] = embed "../test/strange_ways.json"
 const tries: [u8] = embed "../test/tries.json"
 
 // Runs a test's commands on a machine that has the example's description, and its board in `old`.
@@ -355,6 +356,43 @@ test "a picture's long name is cut before the words, in the report and on a link
         Home 2 (2x2)
         pictures/arasaac/food-and-drink/color/3.png   pictures/arasaac/food-and-drink/color/2.png toast
         [🏠 Home page]                                pictures/arasaac/food-and-drink/color/4.png May I have some more soup, please?
+
+        """,
+    }
+  })
+}
+
+test "an invisible link, a placeholder or a link out of reach isn't the way home" with scenarios {
+  with_tool(() => {
+    expect pack_and_refit(strange_ways, "2x2") == CommandResult {
+      stdout: """
+        Phrase  Uses  Before  After  Change
+        Mum        7       2      2
+        tea        6       2      2
+
+        Pages: 4 before, 4 after.
+        Average presses, weighted by use: 2.00 before, 2.00 after.
+
+        """,
+    }
+
+    expect run_command("show new") == CommandResult {
+      stdout: """
+        Home (2x2)
+        [Food]  [People]
+        .       [🎮 Games]
+
+        Food (2x2)
+        tea             .
+        [🏠 Home page]  [\u{3164}]
+
+        People (2x2)
+        .               Mum
+        [🏠 Home page]  .
+
+        Bin (2x2)
+        [Delete]        .
+        [🏠 Home page]  .
 
         """,
     }

@@ -47,7 +47,17 @@ test "if she already has the button that would be added, it keeps its place" {
 }
 
 test "a link that shows nothing is used only if every page has it already" {
-  (words, symbol) = each(("", ""), ("  ", ""), ("", " "), ("\u{a0}", "\u{3000}"))
+  (words, symbol) = each(
+    ("", ""),
+    ("  ", ""),
+    ("", " "),
+    ("\u{a0}", "\u{3000}"),
+    ("\u{3164}", ""),
+    ("\u{200e}", ""),
+    ("\u{2800}", ""),
+    ("\u{ad}", ""),
+    ("\u{fe0f}", ""),
+  )
   blank = Button { ..added_button, words, symbol }
   top = Button { ..added_button, words: "top", symbol: "" }
   expect home_of(with_look(["b>1 c>2", "x>0:9", "."], words, symbol)).button == added_button
