@@ -13,8 +13,42 @@ pub fn uses_of(cells: [Cell], button: Button) -> Int {
   cells.filter(cell => cell.button == button).sum(cell => Int(cell.uses))
 }
 
+// The first and last code point of each run that's blank, from Unicode's own lists.
+pub const blank_runs: List<(Int, Int)> = [
+  // Control characters, and spaces.
+  (0, 0x20),
+  (0x7f, 0xa0),
+  (0x1680, 0x1680),
+  (0x2000, 0x200a),
+  (0x2028, 0x2029),
+  (0x202f, 0x202f),
+  (0x205f, 0x205f),
+  (0x3000, 0x3000),
+  // The Braille blank.
+  (0x2800, 0x2800),
+  // Default ignorable characters.
+  (0xad, 0xad),
+  (0x34f, 0x34f),
+  (0x61c, 0x61c),
+  (0x115f, 0x1160),
+  (0x17b4, 0x17b5),
+  (0x180b, 0x180f),
+  (0x200b, 0x200f),
+  (0x202a, 0x202e),
+  (0x2060, 0x206f),
+  (0x3164, 0x3164),
+  (0xfe00, 0xfe0f),
+  (0xfeff, 0xfeff),
+  (0xffa0, 0xffa0),
+  (0xfff0, 0xfff8),
+  (0x1bca0, 0x1bca3),
+  (0x1d173, 0x1d17a),
+  (0xe0000, 0xe0fff),
+]
+
 pub fn shows_something(button: Button) -> Bool {
-  (button.words + button.symbol).char_list().any(c => not c.is_space())
+  (button.words + button.symbol).char_list()
+    .any(c => not blank_runs.any(((first, last)) => first <= Int(c) <= last))
 }
 
 pub const added_home_button = Button { words: "Home page", symbol: "🏠", action: :open(0) }

@@ -1,6 +1,7 @@
 // Random boards for the tests.
 import random
 import ./board { Action, Board, Button, Cell, Grid, Page, Side }
+import ./model { blank_runs }
 
 // A roomy board has large pages and a few pins. A tangled one has many small pages that are mostly
 // pins, and gets a grid that they may only just fit. A linked one is full of links that look alike.
@@ -141,8 +142,7 @@ pub fn homeward_case(seed: u64, kind: Kind) -> (Board, Grid) {
 pub fn blank_case(seed: u64, kind: Kind) -> (Board, Grid) {
   (board, grid) = random_case(seed, kind)
   var rng = random.new(~seed), pages = List<Page>()
-  blanks = ["", " ", "  ", "\u{3000}"]
-  link = Button { words: blanks[rng.below(4)], symbol: blanks[rng.below(4)], action: :open(0) }
+  link = Button { words: blank_text(edit rng), symbol: blank_text(edit rng), action: :open(0) }
   for page in board.pages {
     var cells = copy page.cells
     if rng.below(4) > 0 {
@@ -153,6 +153,16 @@ pub fn blank_case(seed: u64, kind: Kind) -> (Board, Grid) {
   }
 
   (Board { pins: if rng.below(3) == 0 { board.pins + [link] } else { board.pins }, pages }, grid)
+}
+
+fn blank_text(edit rng: random.Rng) -> Text {
+  var text = ""
+  for _ in 0..rng.below(4) {
+    (first, last) = blank_runs[rng.below(blank_runs.size)]
+    text.push_char(Char.of(u32(first + rng.below(last - first + 1))) else panic("it's a character"))
+  }
+
+  text
 }
 
 // Returns a board with dozens of pins, and a grid that's sure to fit them: taken in turn, each one

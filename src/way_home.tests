@@ -1,3 +1,4 @@
+import ./model
 import ./samples { sketch_board, with_buttons }
 
 fn home_of(board: Board) -> Item {
@@ -67,6 +68,26 @@ test "a link that shows nothing is used only if every page has it already" {
   expect home_of(with_look(["x>0:9"], words, symbol)).button == added_button
   expect home_of(with_look(["x>0:9 top>0"], words, symbol)).button == added_button
   expect home_of(with_look(["x>0:9 b>1", "top>0 ."], words, symbol)).button == top
+}
+
+// Expects a link that only some pages have to be the home button just if it shows something.
+fn expect_chosen_if_seen(words: Str, symbol: Str) {
+  link = Button { ..added_button, words, symbol }
+  expected = if model.shows_something(link) { link } else { added_button }
+  expect home_of(with_look(["next>1", "x>0 next>2", "."], words, symbol)).button == expected
+}
+
+test "every blank character is passed over, and none of their neighbors is" {
+  for (first, last) in model.blank_runs {
+    for code in max(first - 1, 0)..=last + 1 {
+      expect_chosen_if_seen("{Char.of(u32(code)) else panic("it's a character")}", "")
+    }
+  }
+}
+
+test "one character that shows is enough, among any blank ones" (c: Char) {
+  expect_chosen_if_seen("\u{3164}{c}\u{7}", "\u{2800} ")
+  expect_chosen_if_seen("\u{200e}\n", "{c}\u{fe0f}")
 }
 
 test "a symbol with no words is enough to see" {
