@@ -52,9 +52,8 @@
   reach them all, and then the most used. A link is passed over unless some page that she can reach,
   besides home, has it. So is one whose label opens another page elsewhere, as "Back" may. If some
   page besides home lacks the link, it's also passed over if she can say that label, or if it's
-  blank: its words and symbol are empty, or only spaces of any kind, tabs or line breaks. If that
-  leaves none, "🏠 Home page" is added near the bottom left. Her other links to home are ordinary
-  buttons, or pins if she pinned them.
+  blank, as README.md defines that. If that leaves none, "🏠 Home page" is added near the bottom
+  left. Her other links to home are ordinary buttons, or pins if she pinned them.
 - If she has pinned the home button and a link like it that opens another page, that link's page is
   given the home button too, so they stay separate pins. If only the home page has that link they're
   one pin, and its added pages have just the home button.

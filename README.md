@@ -74,7 +74,16 @@ A route is never cut, and a phrase that's out of reach has "-":
     😔 sorry                      35       1      3      +2  r2c1 r2c3 r1c2
 
 The home button, which every page but home gets, is a link that she could already go home by from a
-page that she can reach. If she has no suitable one, it's "🏠 Home page".
+page that she can reach. If she has no suitable one, it's "🏠 Home page". A blank link isn't
+suitable, unless every page besides home has it already. A link is blank if its words and symbol
+have nothing but these, in any mix:
+- spaces of any kind, tabs and line breaks
+- control characters
+- U+2800, the Braille blank
+- Unicode's default ignorable characters, such as U+00AD, U+200B, U+200E, U+3164 and U+FE0F
+
+That list is the limit. Any other character counts as visible, even if her device draws nothing for
+it, and so does the name of a picture that's empty or missing.
 
 Pinned links with the same words and symbol are one pin, with one position on every page. So a
 pinned "Back" stays in its place, though each copy opens its own page and keeps its own count of
@@ -148,7 +157,7 @@ tested that every new board passes. If one didn't, the program would crash and w
   does it give up on dozens of pins, if they're not in a tangle.
 - Which button leads home, and which buttons are on each page, so that the most used ones stay. If
   one button already leads home from every page, she can reach one of those, and no link like it
-  goes elsewhere, no page is given another. Every page has a way home that shows something, unless
+  goes elsewhere, no page is given another. Every page has a way home that isn't blank, unless
   she already had the same blank one on every page besides home, and could reach one of those.
 - Nearness. No other arrangement of a page's ordinary buttons moves them less. A pin or the home
   button gets a nearer cell whenever those in its way can move aside for less than it gains. If they

@@ -1,10 +1,13 @@
 // Chooses the button that leads home from every page.
+import unicode
 import ./board { Board, Button, home_page }
 import ./placing { Item }
 import ./presses { can_reach, has_button }
 
 // It isn't just "Home", which may be a word that she says.
 const added_button = Button { words: "Home page", symbol: "🏠", action: :open(home_page) }
+
+const braille_blank = '\u{2800}'
 
 // She can get to some page besides home, and go home from it by this button.
 spec fn is_known_way_home(board: Board, button: Button) -> Bool {
@@ -40,7 +43,7 @@ pub fn home_item(board: Board, pages: [List<Item>]) -> Item {
     label = button.label()
     known.has(button)
       and not link_labels.has(label)
-      and (is_everywhere or not (label.is_blank() or phrase_labels.has(label)))
+      and (is_everywhere or not (is_blank(label) or phrase_labels.has(label)))
   })
 
   // She knows best the one that's on the most of those pages, and then the one that she uses most.
@@ -75,6 +78,15 @@ fn known_ways_home(board: Board) -> Set<Button> {
   }
 
   known
+}
+
+fn is_blank(label: Str) -> Bool {
+  label.char_list().all(c => {
+    c.is_space()
+      or unicode.category(c) == :control
+      or unicode.is_default_ignorable(c)
+      or c == braille_blank
+  })
 }
 
 fn leads_home(item: Item) -> Bool { item.button.action == :open(home_page) }
