@@ -624,3 +624,42 @@ test "two refits at once, with --replace on either or both, end as if they took 
     )
   })
 }
+
+// ## Hidden files that saves leave
+
+// Starts a refit to the name, and pauses it in the middle of its save.
+fn paused_save(name: Str) -> scenarios.HostProcess {
+  scenarios.set_disk_fault(:slow(1s))
+  run = scenarios.start_command("refit old {name} --grid 3x4 --replace")
+  scenarios.wait(100ms)
+  run.signal(:stop)
+  scenarios.set_disk_fault(:ok)
+  scenarios.wait(2s)
+  expect run.exit_code() is none
+  run
+}
+
+fn finish(run: scenarios.HostProcess) {
+  run.signal(:cont)
+  expect run.wait_for_exit(10s) == 0
+}
+
+fn cut_short(run: scenarios.HostProcess) {
+  run.signal(:kill)
+  expect run.wait_for_exit(10s) is not none
+}
+
+fn hidden_names(folder: Path = ".") -> List<Text> {
+  io.list_names(folder).filter(name => name.starts_with("."))
+}
+
+test "a run that's cut short beside another leaves nothing after the next save" with scenarios {
+  with_tool(() => {
+    first = paused_save("try.board")
+    cut_short(paused_save("try.board"))
+    expect hidden_names().size == 2
+    finish(first)
+    expect run_command("refit old try.board --grid 3x4 --replace").exit_code == 0
+    expect hidden_names() == []
+  })
+}
