@@ -32,6 +32,11 @@ def files_in(folder):
     return {path.name: path.read_bytes() for path in folder.iterdir() if path.is_file()}
 
 
+def refit(folder, command, new):
+    env = {**os.environ, "NEW": new}
+    return subprocess.run(command, shell=True, cwd=folder, env=env, capture_output=True, timeout=60)
+
+
 def check(folder, command, new, is_old_board):
     folder.mkdir()
     for name, contents in {"old": BOARD, "copy": BOARD, **OTHERS}.items():
@@ -39,9 +44,7 @@ def check(folder, command, new, is_old_board):
     os.symlink("old", folder / "link")
     os.link(folder / "old", folder / "twin")
     expected = files_in(folder)
-    run = subprocess.run(
-        command, shell=True, cwd=folder, env={**os.environ, "NEW": new}, capture_output=True, timeout=60
-    )
+    run = refit(folder, command, new)
 
     if is_old_board:
         ending = (3, b"", f'talkboard: "{new}": it\'s the old board, which is never replaced\n'.encode())
@@ -58,3 +61,23 @@ for number, command in enumerate(FROM_FILE + FROM_STREAM):
     for new in ["old", "link", "twin", "copy", "unused", *OTHERS]:
         is_old_board = new in ["old", "link", "twin"] or (new == "copy" and command in FROM_STREAM)
         check(Path(f"{number}-{new}"), command, new, is_old_board)
+
+# A hidden file that a save to NEW left can be the old board too. NEW's first hidden name is one
+# that the save itself would clear.
+for number, command in enumerate(FROM_FILE + FROM_STREAM):
+    for suffix in "", "-2":
+        folder = Path(f"{number}-leftover{suffix}")
+        folder.mkdir()
+        leftover = folder / f".try.board.ffdef4949e1e1440{suffix}.saving~"
+        leftover.write_bytes(BOARD)
+        os.symlink(leftover.name, folder / "old")
+        os.symlink("old", folder / "link")
+        run = refit(folder, command, "try.board")
+        assert (run.returncode, run.stdout) == (3, b""), f"{leftover} {command}: exit {run.returncode}"
+        assert leftover.read_bytes() == BOARD and not (folder / "try.board").exists()
+
+        # Once it isn't the old board, it's removed.
+        os.remove(folder / "old")
+        (folder / "pipe").unlink(missing_ok=True)
+        (folder / "old").write_bytes(FITTED)
+        assert refit(folder, command, "try.board").returncode == 0 and not leftover.exists()
