@@ -27,6 +27,7 @@
 14. Without `--replace`, no file is ever replaced.
 15. However long a picture's name is, I'm shown how my words begin.
 16. The home button is "🏠 Home page", or a link that I could already go home by from another page.
+17. A save never removes a hidden file that another run is still saving, or one that I'm refitting.
 
 ## Other rules
 - A press is one link or one phrase, counted from the home page. A phrase is its words and its symbol.
@@ -100,3 +101,11 @@
 - The board is saved before the report is printed, so it stays if the report can't be written.
 - Of runs that replace one file at once, the last to finish wins. If a run without the option is
   saving to NEW just then, the one with it may stop with "it's busy", and exit code 3.
+
+### Hidden files
+- A leftover is known by its name alone: an ordinary file beside NEW, or beside the file that NEW
+  leads to, with exactly a name that a save to it would use. Other names' leftovers stay.
+- Leftovers are removed after the save, so a run that fails may leave them.
+- A refit to NEW from one of NEW's own leftovers always stops with exit code 3, and saves nothing. A
+  leftover is recognized as the old board in the same ways as NEW is, so piping it in is no different.
+  Only that run spares it, and any other save to NEW still removes it.

@@ -51,9 +51,14 @@ These are the limits:
 - NEW is looked at once, just before the save. So the old board isn't protected if it's moved to NEW
   after that, or if it's moved there during the run and another file takes its old name.
 
-A run that's cut short leaves NEW as it was, or the whole new board. It may also leave a hidden file
-beside it, which the next save to that name removes. But on a disk with no journal, such as a FAT
-memory stick, a power cut or pulling it out during the save can lose both versions of NEW.
+A run that's cut short leaves NEW as it was, or the whole new board. But on a disk with no journal,
+such as a FAT memory stick, a power cut or pulling it out during the save can lose both versions.
+
+It may also leave a hidden file beside NEW, such as `.try.board.….saving~`. The next `refit` or
+`pack` that saves to that name removes all such files, except those that other runs are still
+saving. If it can't, as in a folder that it can't list or on a disk that has no locks, the save
+still succeeds. To rescue a leftover, refit it to another name. Refitting it to the name that it was
+meant for ends with exit code 3, and leaves it alone.
 
 A page's added pages form a chain, which can get long. With `refit --branch`, a page can open
 several added pages, and those can open more. Each link shows the highest ranked button behind it,
@@ -143,6 +148,10 @@ tested that every new board passes. If one didn't, the program would crash and w
 - Before it replaces NEW, `refit` checks that the name you gave for the old board doesn't lead to
   that same file. Unless that name leads to an ordinary file, it also checks that NEW doesn't hold
   the bytes that were read. That other files are still replaced is only tested.
+- Apart from what that library does as it saves, a file is removed only after a save has succeeded,
+  only if it was found as a hidden file of NEW, and only once a check has said that it isn't the old
+  board. Finding those files, telling which are still being saved, and keeping the library from
+  removing a leftover that's being refitted are only tested.
 - If a refit is refused, the reason is true: a page needs more cells than the grid has, the pins and
   the home button can't each have one position, or a button's copies have more uses than a file can
   hold. This has three limits:

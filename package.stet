@@ -2,5 +2,8 @@ stet 55 sha384:26ddffcae810c9e652173bd82c143449b901fbec22662ef3d37be99e9c436ea6b
 
 // All that this program may access. If its code needs more, stet check says what to add.
 limits src/main.stet
-  may read $1
+  // NEW's folder is listed to find its hidden files, and a link at NEW may lead to any folder.
+  may read anything
+  // This covers NEW's own hidden files, and nothing else beside it.
   may edit $2
+  only src/hidden_files may use system.any_path, file_details.resolve_link

@@ -1,4 +1,4 @@
-// The talkboard command. Only this module uses files or prints.
+// The talkboard command. Only this module prints, and only it and hidden_files use files.
 import cli
 import io
 import system
@@ -7,6 +7,7 @@ import ./board_file
 import ./description
 import ./drawing
 import ./families { Shape }
+import ./hidden_files
 import ./promises
 import ./refit { NewGrid }
 import ./refusals { Refusal }
@@ -14,9 +15,16 @@ import ./report
 
 // A file may be the only copy of a board that she speaks with. So every save is all or nothing, and
 // only `io.save_private` can take a name that's in use.
-claim never uses files except [files.read, io.save_new, io.save_private]
+claim never uses files except [
+  files.read,
+  io.save_new,
+  io.save_private,
+  hidden_files.remove_if_abandoned,
+]
+
 claim never uses io.save_new except [save_board]
 claim never uses io.save_private except [save_board]
+claim never uses hidden_files.remove_if_abandoned except [save_board]
 
 // Only `refit --replace` replaces a file, and then only the one at NEW.
 claim before io.save_private(to, _) {
@@ -47,9 +55,6 @@ type Failure = refused(Text) | bad_input(Text) | write_failed(Text)
 
 // Where a board came from, which may be a pipe, and the bytes that were read there.
 data Source { path: Path, bytes: List<u8> }
-
-// What a save does if its name is in use. It must spare the old board, which came from `source`.
-type IfTaken = refuse | replace(source: Source)
 
 fn read_file(path: Path) -> List<u8> {
   io.read(path) catch e { fail Failure.bad_input("{e}") }
@@ -94,19 +99,47 @@ fn replace_file(path: Path, file: [u8], source: Source) {
   io.save_private(path, file)
 }
 
-fn save_board(path: Path, board: Board, if_taken: IfTaken) {
+// It spares the file that the board came from, at `source`.
+fn save_board(path: Path, board: Board, source: Source, may_replace: Bool) {
   claim before io.save_new(to, file, _) { to == path and board_file.decode(file) == board }
   claim before io.save_private(to, file) { to == path and board_file.decode(file) == board }
   claim if succeeds { io.save_new returned _ or io.save_private returned _ }
 
+  // It removes only the hidden files of this name, once it has saved, and never the old board.
+  claim before hidden_files.remove_if_abandoned(hidden) {
+    (io.save_new returned _ or io.save_private returned _)
+      and (any hidden_files.find(of) returned found { of == path and found.has(hidden) })
+      and last is_old_board(hidden, source) returned false
+  }
+
   file = board_file.encode(board)
   {
-    match if_taken {
-      :refuse => io.save_new(path, file)
-      :replace(source) => replace_file(path, file, source)
-    }
+    refuse_if_hidden_file(path, source)
+    if may_replace { replace_file(path, file, source) } else { io.save_new(path, file) }
   } catch io.Error(e) {
     fail Failure.write_failed("{e}")
+  }
+
+  for hidden in hidden_files.find(path) {
+    {
+      if not is_old_board(hidden, source) { hidden_files.remove_if_abandoned(hidden) }
+    } catch io.Error(_) {}  // The board is saved, even if a leftover has to stay.
+  }
+}
+
+// The save itself may remove a hidden file of its name, so none of those can be the old board.
+fn refuse_if_hidden_file(path: Path, source: Source) {
+  for hidden in hidden_files.find(path) {
+    // The save can't remove one that has gone meanwhile, or that this user can't open.
+    is_input = is_old_board(hidden, source) catch io.Error { reason: :missing | :denied, .. } {
+      false
+    }
+
+    if is_input {
+      fail Failure.write_failed(
+        "\"{path}\": its hidden file \"{hidden}\" is the old board, which a save would remove. Choose another name."
+      )
+    }
   }
 }
 
@@ -128,7 +161,7 @@ spec fn is_seen_to_differ(path: Path, bytes: [u8]) -> Bool {
 }
 
 fn refit_file(path: Path, new: Path, grid: NewGrid, shape: Shape, may_replace: Bool) {
-  claim before save_board(_, saved, _) {
+  claim before save_board(_, saved, _, _) {
     last load_board returned loaded and promises.keeps_promises(loaded.0, saved, grid, shape)
   }
 
@@ -152,7 +185,7 @@ fn refit_file(path: Path, new: Path, grid: NewGrid, shape: Shape, may_replace: B
   claim save_board.calls.size <= 1
   claim if succeeds {
     any load_board(from) returned loaded {
-      any save_board(to, saved, _) returned _ {
+      any save_board(to, saved, _, _) returned _ {
         from == path
           and to == new
           and io.printed() == report.compare(loaded.0, saved, with_routes: shape == :tree).bytes
@@ -165,7 +198,7 @@ fn refit_file(path: Path, new: Path, grid: NewGrid, shape: Shape, may_replace: B
     fail Failure.refused(explain(refusal, grid))
   }
 
-  save_board(new, now, if may_replace { :replace(source) } else { :refuse })
+  save_board(new, now, source, may_replace)
   print(report.compare(was, now, with_routes: shape == :tree))
 }
 
@@ -181,12 +214,13 @@ fn explain(refusal: Refusal, grid: NewGrid) -> Text {
   }
 }
 
-fn pack(source: Path, new: Path) {
-  board = description.to_board(read_file(source)) catch description.InvalidDescription(e) {
-    fail Failure.bad_input("{source}: {e.message}")
+fn pack(path: Path, new: Path) {
+  bytes = read_file(path)
+  board = description.to_board(bytes) catch description.InvalidDescription(e) {
+    fail Failure.bad_input("{path}: {e.message}")
   }
 
-  save_board(new, board, :refuse)
+  save_board(new, board, Source { path, bytes }, may_replace: false)
 }
 
 fn run(command: Command) {

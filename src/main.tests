@@ -728,6 +728,8 @@ test "leftovers are removed whatever NEW is called, and those of a similar name 
       ".try",
       "é.board",
       "a-2",
+      system.decode_file_name([0xff, 0x80]),
+      system.decode_file_name([0x80; 240]),
       "a".repeat(222),
       "a".repeat(250),
       "a{"茶".repeat(80)}",

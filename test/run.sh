@@ -57,6 +57,16 @@ cmp tries/try.board new.board
 test -L tries/latest
 test "$(ls -A tries | wc -l)" -eq 2
 
+# The program's limits let it remove NEW's leftovers, even from a folder that a link leads to.
+ln -s tries/try.board elsewhere
+for save in 'pack maya.json tries/try.board' 'refit old.board elsewhere --grid 3x4 --replace'; do
+  rm tries/try.board
+  cp old.board tries/.try.board.ffdef4949e1e1440-3.saving~
+  expect_exit 0 "$PROGRAM" $save
+  test ! -s err
+  test "$(ls -A tries | wc -l)" -eq 2
+done
+
 # Runs that replace one file at once don't get in each other's way.
 for round in $(seq 50); do
   for run in 1 2 3 4; do
