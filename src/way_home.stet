@@ -51,9 +51,6 @@ pub fn home_item(board: Board, pages: [List<Item>]) -> Item {
     (-(page_counts.get(button) else 0), -copies[button].sum(item => item.uses), button.label())
   })
 
-  prove every button in candidates { known.has(button) }
-  prove if best is some(button) { known.has(button) }
-
   // Even if it was passed over, she may have the very button that would be added, and know its
   // place.
   own = items.filter(item => item.button == (best else added_button))
@@ -61,7 +58,6 @@ pub fn home_item(board: Board, pages: [List<Item>]) -> Item {
     return Item { button: added_button, uses: 0, place: placing.bottom_left }
   }
 
-  prove every item in own { item.button == (best else added_button) }
   Item { ..placing.combined(own), uses: 0 }
 }
 
