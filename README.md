@@ -149,9 +149,9 @@ tested that every new board passes. If one didn't, the program would crash and w
   that same file. Unless that name leads to an ordinary file, it also checks that NEW doesn't hold
   the bytes that were read. That other files are still replaced is only tested.
 - Apart from what that library does as it saves, a file is removed only after a save has succeeded,
-  only if it was found as a hidden file of NEW, and only once a check has said that it isn't the old
-  board. Finding those files, telling which are still being saved, and keeping the library from
-  removing a leftover that's being refitted are only tested.
+  and only if it was found as a hidden file of NEW. `refit` first makes those same checks that it
+  isn't the old board. Finding those files, telling which are still being saved, and keeping the
+  library from removing a leftover that's being refitted are only tested.
 - If a refit is refused, the reason is true: a page needs more cells than the grid has, the pins and
   the home button can't each have one position, or a button's copies have more uses than a file can
   hold. This has three limits:

@@ -32,6 +32,9 @@ pub fn find(saved: Path) -> List<Path> {
 
 // Removes a hidden file, unless a save is still using it.
 pub fn remove_if_abandoned(path: Path) {
+  claim never uses files except [files.read, io.open_to_write, Disk.lock, io.remove]
+  claim before io.remove(removed, _) { removed == path and last Disk.lock returned :done }
+
   file = io.open_to_write(path, create: false)
   if Disk.lock(file.handle, lock_offset, 1, :exclusive) is not :done { return }
 

@@ -105,11 +105,10 @@ fn save_board(path: Path, board: Board, source: Source, may_replace: Bool) {
   claim before io.save_private(to, file) { to == path and board_file.decode(file) == board }
   claim if succeeds { io.save_new returned _ or io.save_private returned _ }
 
-  // It removes only the hidden files of this name, once it has saved, and never the old board.
+  // It removes only the hidden files of this name, and only once it has saved.
   claim before hidden_files.remove_if_abandoned(hidden) {
     (io.save_new returned _ or io.save_private returned _)
-      and (any hidden_files.find(of) returned found { of == path and found.has(hidden) })
-      and last is_old_board(hidden, source) returned false
+      and any hidden_files.find(of) returned found { of == path and found.has(hidden) }
   }
 
   file = board_file.encode(board)
@@ -151,6 +150,15 @@ fn print(text: Str) {
   }
 }
 
+// It isn't the file that the old board was read from. Unless that's an ordinary file, nor does it
+// hold the bytes that were read.
+spec fn is_seen_not_to_be_old(path: Path) -> Bool {
+  any load_board(from) returned loaded {
+    last io.is_same_file(from, path) returned false
+      and (is_seen_as_file(from) or is_seen_to_differ(path, loaded.1.bytes))
+  }
+}
+
 spec fn is_seen_as_file(path: Path) -> Bool {
   any io.stat(at) returned found { at == path and found?.kind == :file }
 }
@@ -165,17 +173,9 @@ fn refit_file(path: Path, new: Path, grid: NewGrid, shape: Shape, may_replace: B
     last load_board returned loaded and promises.keeps_promises(loaded.0, saved, grid, shape)
   }
 
-  // The file that her old board was read from is never the one that's replaced.
-  claim before io.save_private(to, _) {
-    any load_board(from) returned _ { last io.is_same_file(from, to) returned false }
-  }
-
-  // Unless it came from an ordinary file, nor is one that holds the bytes that were read.
-  claim before io.save_private(to, _) {
-    any load_board(from) returned loaded {
-      is_seen_as_file(from) or is_seen_to_differ(to, loaded.1.bytes)
-    }
-  }
+  // Her old board is never the file that's replaced, or a leftover that's removed.
+  claim before io.save_private(to, _) { is_seen_not_to_be_old(to) }
+  claim before hidden_files.remove_if_abandoned(hidden) { is_seen_not_to_be_old(hidden) }
 
   // She's shown a report only once the new board has been saved.
   claim never uses Stdout except [print]
