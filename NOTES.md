@@ -3,9 +3,9 @@
 ## Open questions
 - **Should a passed-over link stay passed over in a later refit?** A placeholder on the home page
   that opens Home may move to an added page like any other button. She can then go home by it, so
-  the next refit may choose it over "🏠 Home page": if both are on every page besides home, and the
-  placeholder is used more, or if a link like "🏠 Home page" opens another page. I left that choice
-  as it is, as the ticket asks, so this is the one case where a second refit can change the board.
+  the next refit may choose it over "🏠 Home page", if both are on every page besides home or if a
+  link like "🏠 Home page" opens another page. The ticket leaves that choice as it was, so this is
+  the one case where a second refit to the same grid can change the board.
 
 ## Rules that must always hold
 1. Everything that I could say before, I can still say, with exactly the same words and symbol.
@@ -27,7 +27,7 @@
 14. Without `--replace`, no file is ever replaced.
 15. However long a picture's name is, I'm shown how my words begin.
 16. The home button is "🏠 Home page", or a link that I could already go home by from another page.
-17. A save never removes a hidden file that another run is still saving, or one that I'm refitting.
+17. A save never removes a hidden file that another run is still saving, or its own old board.
 
 ## Other rules
 - A press is one link or one phrase, counted from the home page. A phrase is its words and its symbol.
