@@ -9,6 +9,7 @@ const back: [u8] = embed "../test/back.json"
 const back_clash: [u8] = embed "../test/back_clash.json"
 const blank_link: [u8] = embed "../test/blank_link.json"
 const branches: [u8] = embed "../test/branches.json"
+const copies_and_taken_name: [u8] = embed "../test/copies_and_taken_name.json"
 const only_home: [u8] = embed "../test/only_home.json"
 const pictures: [u8] = embed "../test/pictures.json"
 const strange_ways: [u8] = embed "../test/strange_ways.json"
@@ -108,6 +109,8 @@ test "pins that clash, and counts that are too large, are explained" with scenar
         """)
     expect refit_to_row(sketch_board(["a:4294967295 a:1"]))
       == failure(1, `the copies of "a" on one page have more uses than a file can hold`)
+    expect refit_to_row(sketch_board(["{"more:2139062143 ".repeat(3)}no:1"]))
+      == failure(1, `the copies of "more" on one page have more uses than a file can hold`)
     expect read_file_bytes("new") is none
   })
 }
@@ -393,6 +396,78 @@ test "an invisible link, a placeholder or a link out of reach isn't the way home
         Bin (2x2)
         [Delete]        .
         [🏠 Home page]  .
+
+        """,
+    }
+  })
+}
+
+test "copies become one, a taken name is skipped, and a larger grid folds no page back"
+    with scenarios {
+  with_tool(() => {
+    expect pack_and_refit(copies_and_taken_name, "2x2") == CommandResult {
+      stdout: """
+        Phrase  Uses  Before  After  Change
+        yes       50       1      1
+        no        40       1      1
+        more      13       1      1
+        hi        10       1      2      +1
+        tea        5       2      3      +1
+        stop       2       1      2      +1
+
+        Pages: 2 before, 3 after.
+        Average presses, weighted by use: 1.04 before, 1.18 after.
+
+        """,
+    }
+
+    expect run_command("show new") == CommandResult {
+      stdout: """
+        Home (2x2)
+        yes*  no*
+        more  [⏩ Home 3]
+
+        Home 2 (2x2)
+        .      tea
+        [Top]  .
+
+        Home 3 (2x2)
+        [Next]  hi
+        [Top]   stop
+
+        """,
+    }
+
+    expect run_command("refit new roomy --grid 3x4") == CommandResult {
+      stdout: """
+        Phrase  Uses  Before  After  Change
+        yes       50       1      1
+        no        40       1      1
+        more      13       1      1
+        hi        10       2      2
+        tea        5       3      3
+        stop       2       2      2
+
+        Pages: 3 before, 3 after.
+        Average presses, weighted by use: 1.18 before, 1.18 after.
+
+        """,
+    }
+
+    expect run_command("refit packed tiny --grid 1x2")
+      == failure(2, "--grid: must have at least 3 cells (see --help)")
+  })
+}
+
+test "a board that has never been used is refitted, and has no average" with scenarios {
+  with_tool(() => {
+    expect refit_to_row(sketch_board(["yes . . tea"])) == CommandResult {
+      stdout: """
+        Phrase  Uses  Before  After  Change
+        yes        0       1      1
+        tea        0       1      1
+
+        Pages: 1 before, 1 after.
 
         """,
     }
