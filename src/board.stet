@@ -48,6 +48,16 @@ pub fn Button.label(self) -> Text {
   if @symbol.is_empty() { @words } else { "{@symbol} {@words}" }
 }
 
+pub spec fn has_button(page: Page, button: Button) -> Bool {
+  any slot in page.cells { slot is some(cell) and cell.button == button }
+}
+
+pub spec fn has_link(page: Page, target: Int) -> Bool {
+  any slot in page.cells {
+    slot is some(cell) and cell.button.action is :open(to) and to == target
+  }
+}
+
 // Returns true if there's a home page, and every link leads to a page.
 pub fn is_complete(pages: [Page]) -> Bool {
   pages.size > 0 and pages.all(page => page.cells.all(slot => leads_within(slot, pages.size)))

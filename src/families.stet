@@ -1,7 +1,6 @@
 // The promise that a refit only spreads each page's buttons over a family of pages, and its check.
 // A family is the indexes of an old page and then of the pages that were added for it.
-import ./board { Action, Board, Button, Page, home_page }
-import ./presses { has_button, has_link }
+import ./board { Action, Board, Button, Page, has_button, has_link, home_page }
 import ./usage { uses_on }
 
 // In a chain, each added page is opened from the page before it. In a tree, a page may open

@@ -1,7 +1,6 @@
 // Pinned links that look alike, such as a "Back" on each page, are one button to her, wherever they
 // lead. So they're one pin, unless some page has two of them.
-import ./board { Board, Button, Page, home_page }
-import ./presses { has_button }
+import ./board { Board, Button, Page, has_button, home_page }
 
 // All that she can see of a button.
 pub data Look { words: Text, symbol: Text }

@@ -1,7 +1,6 @@
 // Finds cells on the new grid that are near where buttons used to be.
 import graph
-import ./board { Button, Grid, Page }
-import ./presses { has_button }
+import ./board { Button, Grid, Page, has_button }
 import ./usage { uses_in, uses_on }
 
 // Grids of any size fill the same screen, so places are compared on one that's this wide and high.

@@ -1,15 +1,5 @@
 // Counts the presses that it takes to say each phrase, starting from home.
-import ./board { Board, Button, Page, home_page }
-
-pub spec fn has_button(page: Page, button: Button) -> Bool {
-  any slot in page.cells { slot is some(cell) and cell.button == button }
-}
-
-pub spec fn has_link(page: Page, target: Int) -> Bool {
-  any slot in page.cells {
-    slot is some(cell) and cell.button.action is :open(to) and to == target
-  }
-}
+import ./board { Board, Button, Page, has_button, has_link, home_page }
 
 // She can get from home to this page by pressing exactly that many links.
 pub spec fn can_reach(board: Board, page: Int, presses: Int) -> Bool {

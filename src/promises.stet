@@ -1,9 +1,9 @@
 // What every refit promises her, and the check that decides whether a new board keeps it. The check
 // shares no unproved code with the layout, which is free to change.
-import ./board { Action, Board, Button, Grid, Page, home_page }
+import ./board { Action, Board, Button, Grid, Page, has_button, has_link, home_page }
 import ./families { Shape, keeps_buttons }
 import ./looks { Look, are_alike, is_doubled, look_of }
-import ./presses { can_say, has_button, has_link }
+import ./presses { can_say }
 
 pub table Promise | description: Str {
   grid            | "every page has the new grid"

@@ -3,13 +3,12 @@
 part proofs/refit
 
 import ./anchors
-import ./board { Board, Button, Cell, Grid, Page, home_page }
+import ./board { Board, Button, Cell, Grid, Page, has_button, home_page }
 import ./branches
 import ./families { Shape }
 import ./levels { Room }
 import ./looks { StandIns }
 import ./placing { Item }
-import ./presses { has_button }
 import ./promises
 import ./refusals { Refusal, has_loose_button, holds_position, is_justified, must_be_on }
 import ./report

@@ -1,7 +1,6 @@
 // The reasons for refusing a refit, and what each one says about the board.
-import ./board { Board, Button, Grid, home_page }
+import ./board { Board, Button, Grid, has_button, home_page }
 import ./looks { are_one_pin }
-import ./presses { has_button }
 import ./usage { uses_on }
 
 pub type Refusal =

@@ -1,7 +1,7 @@
 // Shows how many presses each phrase takes before and after a refit.
 import unicode
-import ./board { Board, Button, home_page }
-import ./presses { has_button, is_fewest }
+import ./board { Board, Button, has_button, home_page }
+import ./presses { is_fewest }
 import ./routes { Press, says }
 import ./usage { uses_on }
 

@@ -1,6 +1,6 @@
 // Finds the cells to press, starting from home, to say each phrase.
-import ./board { Board, Button, Page, home_page }
-import ./presses { Spot, Walk, are_ways_in, depth_of, has_button, is_by_depth, is_fewest }
+import ./board { Board, Button, Page, has_button, home_page }
+import ./presses { Spot, Walk, are_ways_in, depth_of, is_by_depth, is_fewest }
 
 // A cell of whichever page is open. Rows and columns count from 1.
 pub data Press { row: Int, column: Int }

@@ -1,6 +1,5 @@
 // Adds up how often she has pressed each button.
-import ./board { Button, Cell, Page }
-import ./presses { has_button }
+import ./board { Button, Cell, Page, has_button }
 
 // The uses of all the button's copies on the page.
 pub spec fn uses_on(page: Page, button: Button) -> Int {

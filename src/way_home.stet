@@ -1,8 +1,8 @@
 // Chooses the button that leads home from every page.
 import unicode
-import ./board { Board, Button, home_page }
+import ./board { Board, Button, has_button, home_page }
 import ./placing { Item }
-import ./presses { can_reach, has_button }
+import ./presses { can_reach }
 
 // It isn't just "Home", which may be a word that she says.
 const added_button = Button { words: "Home page", symbol: "🏠", action: :open(home_page) }
