@@ -29,64 +29,78 @@ pub spec fn is_fewest(board: Board, phrase: Button, fewest: Int?) -> Bool {
   }
 }
 
-// Returns the fewest presses for each phrase that she can reach.
-pub fn fewest_presses(board: Board) -> Map<Button, Int> {
+// A cell of one of the board's pages.
+pub data Spot { page: Size, position: Size }
+
+// A phrase's nearest copy, which is the last press of its route, and the presses in that route.
+pub data Nearest { spot: Spot, presses: Int }
+
+// Returns each phrase that she can reach, with the fewest presses that say it.
+pub fn phrases_in_reach(board: Board) -> Map<Button, Nearest> {
   claim every phrase: Button {
-    if result.get(phrase) is some(fewest) { can_say(board, phrase, fewest) }
+    if result.get(phrase) is some(nearest) { can_say(board, phrase, nearest.presses) }
   }
 
   claim every phrase: Button, presses: Int {
-    if can_say(board, phrase, presses) { result.get(phrase) is some(fewest) and fewest <= presses }
+    if can_say(board, phrase, presses) {
+      result.get(phrase) is some(nearest) and nearest.presses <= presses
+    }
   }
 
-  depths = walk(board).depths
-  var fewest = Map<Button, Int>()
-  for index, page in board.pages {
-    invariant every phrase: Button, done: Size {
-      if done < index
-          and depths[done] is some(depth)
-          and phrase.action is :say
-          and has_button(board.pages[done], phrase) {
-        fewest.get(phrase) is some(presses) and presses <= depth + 1
+  nearest_copies(board, walk(board))
+}
+
+// The walk has the nearest pages first, so the first copy that it meets of a phrase is the nearest.
+pub fn nearest_copies(board: Board, walk: Walk) -> Map<Button, Nearest> {
+  proved require walk.depths.size == board.pages.size and is_by_depth(walk.order, walk.depths)
+  claim every phrase, nearest in result { is_copy_of(phrase, nearest, board, walk) }
+  claim every phrase: Button, page: Size {
+    if walk.order.has(page) and phrase.action is :say and has_button(board.pages[page], phrase) {
+      result.get(phrase) is some(nearest) and nearest.presses <= depth_of(walk.depths, page) + 1
+    }
+  }
+
+  var found = Map<Button, Nearest>()
+  for done, page in walk.order {
+    invariant every phrase, nearest in found {
+      is_copy_of(phrase, nearest, board, walk) and walk.order[..done].has(nearest.spot.page)
+    }
+
+    invariant every phrase: Button, i: Size {
+      if i < done and phrase.action is :say and has_button(board.pages[walk.order[i]], phrase) {
+        found.get(phrase) is some(nearest)
+          and nearest.presses <= depth_of(walk.depths, walk.order[i]) + 1
       }
     }
 
-    if depths[index] is some(depth) { record_phrases(edit fewest, page, depth + 1) }
+    depth = walk.depths[page] else panic("a page in the walk's order has a depth")
+    record_phrases(edit found, board, page, depth + 1)
   }
 
-  fewest
+  found
 }
 
-// Records that each phrase on the page takes no more than this many presses.
-fn record_phrases(edit fewest: Map<Button, Int>, page: Page, presses: Int) {
+// Records where each phrase first is on the page, unless it's been found already.
+fn record_phrases(edit found: Map<Button, Nearest>, board: Board, page: Size, presses: Int) {
+  require page < board.pages.size
+  claim every phrase, nearest in old found { found.get(phrase) == nearest }
+  claim every phrase, nearest in found {
+    (old found).has(phrase)
+      or (nearest.spot.page == page
+        and nearest.presses == presses
+        and is_phrase_at(board, nearest.spot, phrase))
+  }
+
   claim every phrase: Button {
-    fewest.get(phrase)
-      == if phrase.action is :say and has_button(page, phrase) {
-        some(min(presses, (old fewest).get(phrase) else presses))
-      } else {
-        (old fewest).get(phrase)
-      }
+    if phrase.action is :say and has_button(board.pages[page], phrase) { found.has(phrase) }
   }
 
-  for at, slot in page.cells {
-    invariant every phrase: Button {
-      fewest.get(phrase)
-        == if phrase.action is :say
-            and any i in 0..at { page.cells[i] is some(cell) and cell.button == phrase } {
-              some(min(presses, (old fewest).get(phrase) else presses))
-            } else {
-              (old fewest).get(phrase)
-            }
-    }
-
+  for position, slot in board.pages[page].cells {
     if slot is some(cell) and cell.button.action is :say {
-      fewest[cell.button] = min(presses, fewest.get(cell.button) else presses)
+      _ = found.get_or_insert(cell.button, Nearest { spot: Spot { page, position }, presses })
     }
   }
 }
-
-// A cell of one of the board's pages.
-pub data Spot { page: Size, position: Size }
 
 // The route to each page. Of equally short ones, it's the one whose first differing press comes
 // first in reading order.
@@ -187,6 +201,21 @@ fn follow_links(
 
 // ## Why the routes are right
 
+// The phrase is at that spot, and takes one press more than the spot's page does.
+spec fn is_copy_of(phrase: Button, nearest: Nearest, board: Board, walk: Walk) -> Bool {
+  is_phrase_at(board, nearest.spot, phrase)
+    and walk.order.has(nearest.spot.page)
+    and nearest.presses == depth_of(walk.depths, nearest.spot.page) + 1
+}
+
+pub spec fn is_phrase_at(board: Board, spot: Spot, phrase: Button) -> Bool {
+  phrase.action is :say and button_in(board, spot) == phrase
+}
+
+pub spec fn button_in(board: Board, spot: Spot) -> Button? {
+  (try (try board.pages.get(spot.page)).cells.get(spot.position))?.button
+}
+
 pub spec fn opens(page: Page, position: Int, target: Int) -> Bool {
   0 <= position < page.cells.size
     and page.cells[position] is some(cell)
@@ -215,7 +244,7 @@ pub spec fn depth_of(depths: [Int?], page: Int) -> Int {
 }
 
 // The order has just the pages that have depths, with the nearest first.
-pub spec fn is_by_depth(order: [Size], depths: [Int?]) -> Bool {
+spec fn is_by_depth(order: [Size], depths: [Int?]) -> Bool {
   (every page in order { page < depths.size and depths[page] is not none })
     and (every page in 0..depths.size { depths[page] is none or order.has(page) })
     and every j in 0..order.size {

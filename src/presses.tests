@@ -1,5 +1,9 @@
 import ./samples { phrase, sketch_board }
 
+fn fewest_presses(board: Board) -> Map<Button, Int> {
+  Map.of_pairs(phrases_in_reach(board).map((phrase, nearest) => (phrase, nearest.presses)))
+}
+
 test "a phrase takes its shortest route, and one that's cut off has none" {
   fewest = fewest_presses(sketch_board([
     "hi b>1 c>2",

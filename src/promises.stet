@@ -120,8 +120,8 @@ pub fn first_broken(was: Board, now: Board, grid: Grid, shape: Shape = :chain) -
 fn broken_by_phrases(was: Board, now: Board) -> Promise? {
   claim if result is none { keeps_phrases(was, now) and adds_no_phrases(was, now) }
 
-  before = presses.fewest_presses(was)
-  after = presses.fewest_presses(now)
+  before = presses.phrases_in_reach(was)
+  after = presses.phrases_in_reach(now)
   if not before.all((phrase, _) => after.has(phrase)) { return :phrases }
   if after.size != before.size { return :new_phrases }
   proof pigeonhole(before.keys(), phrase => phrase, after.keys())

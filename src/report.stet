@@ -43,8 +43,8 @@ pub fn compare(was: Board, now: Board, with_routes: Bool = false) -> Text {
 fn phrase_rows(was: Board, now: Board) -> List<Row> {
   claim are_true_rows(result, was, now)
 
-  before = presses.fewest_presses(was)
-  after = presses.fewest_presses(now)
+  before = presses.phrases_in_reach(was)
+  after = presses.phrases_in_reach(now)
   totals = usage.total_uses(was.pages)
   var rows = List<Row>()
   for phrase, uses in totals {
@@ -53,7 +53,12 @@ fn phrase_rows(was: Board, now: Board) -> List<Row> {
     }
 
     if phrase.action is :say {
-      rows.push(Row { phrase, uses, before: before.get(phrase), after: after.get(phrase) })
+      rows.push(Row {
+        phrase,
+        uses,
+        before: before.get(phrase)?.presses,
+        after: after.get(phrase)?.presses,
+      })
     }
   }
 

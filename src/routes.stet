@@ -1,6 +1,6 @@
 // Finds the cells to press, starting from home, to say each phrase.
-import ./board { Board, Button, Page, has_button, home_page }
-import ./presses { Spot, Walk, are_ways_in, depth_of, is_by_depth, is_fewest }
+import ./board { Board, Button, Page, home_page }
+import ./presses { Spot, Walk, are_ways_in, button_in, depth_of, is_fewest, is_phrase_at }
 
 // A cell of whichever page is open. Rows and columns count from 1.
 pub data Press { row: Int, column: Int }
@@ -38,69 +38,11 @@ pub fn phrase_routes(board: Board) -> Map<Button, List<Press>> {
 
   walk = presses.walk(board)
   var routes = Map<Button, List<Press>>()
-  for phrase, spot in nearest_spots(board, walk) { routes[phrase] = route_to(board, walk, spot) }
+  for phrase, nearest in presses.nearest_copies(board, walk) {
+    routes[phrase] = route_to(board, walk, nearest.spot)
+  }
 
   routes
-}
-
-// Returns the last press of each phrase's route.
-fn nearest_spots(board: Board, walk: Walk) -> Map<Button, Spot> {
-  proved require walk.depths.size == board.pages.size and is_by_depth(walk.order, walk.depths)
-  claim every phrase, spot in result {
-    is_phrase_at(board, spot, phrase) and walk.order.has(spot.page)
-  }
-
-  claim every phrase: Button, page: Size {
-    if walk.order.has(page) and phrase.action is :say and has_button(board.pages[page], phrase) {
-      result.get(phrase) is some(spot)
-        and depth_of(walk.depths, spot.page) <= depth_of(walk.depths, page)
-    }
-  }
-
-  var spots = Map<Button, Spot>()
-  for done, page in walk.order {
-    invariant every phrase, spot in spots {
-      is_phrase_at(board, spot, phrase) and walk.order[..done].has(spot.page)
-    }
-
-    invariant every phrase: Button, i: Size {
-      if i < done and phrase.action is :say and has_button(board.pages[walk.order[i]], phrase) {
-        spots.get(phrase) is some(spot)
-          and depth_of(walk.depths, spot.page) <= depth_of(walk.depths, walk.order[i])
-      }
-    }
-
-    record_spots(edit spots, board, page)
-  }
-
-  spots
-}
-
-// Records where each phrase first is on the page, unless it has a spot already.
-fn record_spots(edit spots: Map<Button, Spot>, board: Board, page: Size) {
-  require page < board.pages.size
-  claim every phrase, spot in old spots { spots.get(phrase) == spot }
-  claim every phrase, spot in spots {
-    (old spots).has(phrase) or (spot.page == page and is_phrase_at(board, spot, phrase))
-  }
-
-  claim every phrase: Button {
-    if phrase.action is :say and has_button(board.pages[page], phrase) { spots.has(phrase) }
-  }
-
-  for position, slot in board.pages[page].cells {
-    if slot is some(cell) and cell.button.action is :say and not spots.has(cell.button) {
-      spots[cell.button] = Spot { page, position }
-    }
-  }
-}
-
-spec fn is_phrase_at(board: Board, spot: Spot, phrase: Button) -> Bool {
-  phrase.action is :say and button_in(board, spot) == phrase
-}
-
-spec fn button_in(board: Board, spot: Spot) -> Button? {
-  (try (try board.pages.get(spot.page)).cells.get(spot.position))?.button
 }
 
 // Returns the presses that open the spot's page, and then its own.
