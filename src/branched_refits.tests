@@ -9,7 +9,7 @@ import ./samples { with_buttons }
 // Returns a random board and its refit, unless that's refused.
 fn random_refit(seed: u64, kind: Kind) -> (Board, Board)? {
   (was, grid) = random_case(seed, kind)
-  now = fit_board(was, grid, :tree) catch _ { return none }
+  now = fit_board(was, grid, :branch) catch _ { return none }
   (was, now)
 }
 
@@ -38,11 +38,11 @@ fn only(page: Page, buttons: [Button]) -> List<Cell?> {
 test "refusals, anchors and the pages that fit are the same as for chains" (seed: u64, kind: Kind) {
   (was, grid) = if each(true, false) { random_case(seed, kind) } else { blank_case(seed, kind) }
   chained = fit_board(was, grid) catch refusal {
-    expect fit_board(was, grid, :tree) fails other and other == refusal
+    expect fit_board(was, grid, :branch) fails other and other == refusal
     return
   }
 
-  now = fit_board(was, grid, :tree)
+  now = fit_board(was, grid, :branch)
   for index, needs in model.needs_of(was, grid) {
     [next] = opened_by(chained.pages[index], was) else {
       expect now.pages[index] == chained.pages[index]
@@ -199,7 +199,7 @@ test "however long its lead's symbol is, an added link shows the lead's words" (
 ) {
   (plain, grid) = random_case(seed, :roomy)
   was = with_buttons(plain, button => Button { ..button, symbol: symbol.repeat(times) })
-  now = fit_board(was, grid, :tree) catch _ { return }
+  now = fit_board(was, grid, :branch) catch _ { return }
   for cell in now.pages.flat_map(cells_of) {
     if cell.button.action is :open(to) and to >= was.pages.size {
       // The lead is on that page, or is the lead of a link there. Its words end the label.
@@ -214,5 +214,5 @@ test "however long its lead's symbol is, an added link shows the lead's words" (
 test "a second refit to the same grid changes nothing" (seed: u64, kind: Kind) {
   (was, now) = random_refit(seed, kind) else return
   if model.uncovers_home_button(was, now) { return }
-  expect fit_board(now, now.pages[0].grid, each(:chain, :tree)) == now
+  expect fit_board(now, now.pages[0].grid, each(:chain, :branch)) == now
 }

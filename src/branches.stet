@@ -1,5 +1,5 @@
-// Spreads the buttons of a page that overflows over a tree of added pages. Throughout, `items` has
-// those buttons in reading order, with their weights in place of their uses.
+// Spreads the buttons of a page that overflows over added pages that branch. Throughout, `items`
+// has those buttons in reading order, with their weights in place of their uses.
 import ./board { Grid }
 import ./levels { Room }
 import ./placing { Item }

@@ -3,9 +3,9 @@
 import ./board { Action, Board, Button, Page, has_button, has_link, home_page }
 import ./usage { uses_on }
 
-// In a chain, each added page is opened from the page before it. In a tree, a page may open
+// In a chain, each added page is opened from the page before it. With `--branch`, a page may open
 // several.
-pub type Shape = chain | tree
+pub type Shape = chain | branch
 
 // Each old page has a family that holds its buttons, and each new page is in exactly one family.
 pub spec fn keeps_buttons(was: Board, now: Board, shape: Shape) -> Bool {

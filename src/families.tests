@@ -13,7 +13,7 @@ fn passes_as(shape: Shape, sketches: [Str]) -> Bool {
 
 // No page of these sketches opens two added pages, so the shape makes no difference.
 fn passes(sketches: [Str]) -> Bool {
-  expect passes_as(:tree, sketches) == passes_as(:chain, sketches)
+  expect passes_as(:branch, sketches) == passes_as(:chain, sketches)
   passes_as(:chain, sketches)
 }
 
@@ -58,13 +58,13 @@ test "a page that's missing, renamed, stray or in two families is caught" {
   expect not check_buttons_kept(was(), renamed)
 }
 
-test "only in a tree may a page open several added pages" {
+test "only with --branch may a page open several added pages" {
   sketches = ["x>4 y>5", food, people, "lost:9", "hi:1 z>6", "b>1:2", "c>2:3"]
-  expect passes_as(:tree, sketches) and not passes_as(:chain, sketches)
+  expect passes_as(:branch, sketches) and not passes_as(:chain, sketches)
 }
 
-test "in a tree, a button that's lost, or a page that two links open, is caught" {
-  expect not passes_as(:tree, ["x>4 y>5", food, people, "lost:9", "hi:1", "b>1:2"])
-  expect not passes_as(:tree, ["x>4 y>4", food, people, "lost:9", home])
-  expect not passes_as(:tree, ["x>4 y>5", food, people, "lost:9", "z>5", home])
+test "with --branch, a button that's lost, or a page that two links open, is caught" {
+  expect not passes_as(:branch, ["x>4 y>5", food, people, "lost:9", "hi:1", "b>1:2"])
+  expect not passes_as(:branch, ["x>4 y>4", food, people, "lost:9", home])
+  expect not passes_as(:branch, ["x>4 y>5", food, people, "lost:9", "z>5", home])
 }

@@ -188,7 +188,7 @@ fn refit_file(path: Path, new: Path, grid: NewGrid, shape: Shape, may_replace: B
       any save_board(to, saved, _, _) returned _ {
         from == path
           and to == new
-          and io.printed() == report.compare(loaded.0, saved, with_routes: shape == :tree).bytes
+          and io.printed() == report.compare(loaded.0, saved, with_routes: shape == :branch).bytes
       }
     }
   }
@@ -199,7 +199,7 @@ fn refit_file(path: Path, new: Path, grid: NewGrid, shape: Shape, may_replace: B
   }
 
   save_board(new, now, source, may_replace)
-  print(report.compare(was, now, with_routes: shape == :tree))
+  print(report.compare(was, now, with_routes: shape == :branch))
 }
 
 fn explain(refusal: Refusal, grid: NewGrid) -> Text {
@@ -226,7 +226,7 @@ fn pack(path: Path, new: Path) {
 fn run(command: Command) {
   match command {
     :refit(file, new, options) => {
-      shape: Shape = if options.branch { :tree } else { :chain }
+      shape: Shape = if options.branch { :branch } else { :chain }
       refit_file(file.path(), new.path(), options.grid, shape, may_replace: options.replace)
     }
     :show(file) => print(drawing.draw(load_board(file.path()).0))

@@ -24,13 +24,13 @@ const next_page_symbol = "⏩"
 // The buttons of one old page, sorted by what may happen to them.
 data Contents {
   name: Text,
-  fixed: List<Item>,     // These stay on the page, in their anchors' positions.
-  repeated: List<Item>,  // These anchors go on each of its added pages.
-  movable: List<Item>,   // These go wherever there's room, with the most used first.
+  anchors: List<Item>,        // These stay on the page, in their anchors' positions.
+  added_anchors: List<Item>,  // These anchors go on each of its added pages.
+  loose: List<Item>,          // These go wherever there's room, with the most used first.
 }
 
 // Every added page has at least the home button.
-fn Contents.overflows(self) -> Bool { not @repeated.is_empty() }
+fn Contents.overflows(self) -> Bool { not @added_anchors.is_empty() }
 
 pub fn fit_board(board: Board, grid: NewGrid, shape: Shape = :chain) -> Board fails Refusal {
   claim if succeeds { promises.keeps_promises(board, result, grid, shape) }
@@ -79,12 +79,12 @@ fn lay_out(board: Board, grid: NewGrid, shape: Shape) -> Board {
     fail if e == :gave_up { Refusal.search_gave_up } else { Refusal.pins_clash }
   }
 
-  behind = if shape == :tree { weights.uses_behind(board) } else { [] }
+  behind = if shape == :branch { weights.uses_behind(board) } else { [] }
   var names = PageNames.of(board)
   var kept = List<Page>(), added = List<Page>()
   for index, each in contents {
     first_added = board.pages.size + added.size
-    var pages = if shape == :tree and each.overflows() {
+    var pages = if shape == :branch and each.overflows() {
       weighed = weights.weighed_items(board.pages[index], behind[index])
       branch_page(each, weighed, grid, positions, stand_ins, first_added, edit names)
     } else {
@@ -114,23 +114,30 @@ fn sort_out(
   claim if fails refusal { is_justified(refusal, board, home.button, grid) }
 
   name = board.pages[index].name
-  var fixed = items.filter(item => pins.has(item.button) or item.button == home.button)
-  movable = items.filter(item => not pins.has(item.button) and item.button != home.button)
-  if index != home_page and not fixed.any(item => item.button == home.button) { fixed.push(home) }
-  prove fixed.all_distinct(item => item.button)
-  prove if movable.size > 0 {
-    has_button(board.pages[index], movable[0].button)
-      and has_loose_button(board, home.button, index)
+  var own_anchors = items.filter(item => pins.has(item.button) or item.button == home.button)
+  loose = items.filter(item => not pins.has(item.button) and item.button != home.button)
+  if index != home_page and not own_anchors.any(item => item.button == home.button) {
+    own_anchors.push(home)
   }
 
-  if fixed.size + movable.size <= grid.size() {
-    return Contents { name, fixed, repeated: [], movable }
+  prove own_anchors.all_distinct(item => item.button)
+  prove if loose.size > 0 {
+    has_button(board.pages[index], loose[0].button) and has_loose_button(board, home.button, index)
   }
 
-  needed = if movable.is_empty() { fixed.size } else { fixed.size + 1 }
-  proof cells_are_needed(board, home.button, index, fixed, needed)
+  if own_anchors.size + loose.size <= grid.size() {
+    return Contents { name, anchors: own_anchors, added_anchors: [], loose }
+  }
+
+  needed = if loose.is_empty() { own_anchors.size } else { own_anchors.size + 1 }
+  proof cells_are_needed(board, home.button, index, own_anchors, needed)
   if needed > grid.size() { fail Refusal.crowded(name, needed) }
-  Contents { name, fixed, repeated: repeated_anchors(fixed, home, grid), movable }
+  Contents {
+    name,
+    anchors: own_anchors,
+    added_anchors: added_anchors(own_anchors, home, grid),
+    loose,
+  }
 }
 
 // If the pins are repeated, they meet the home button, and the whole chain counts as one page.
@@ -138,8 +145,11 @@ fn sort_out(
 fn anchors_that_meet(contents: Contents) -> List<List<Item>> {
   claim every items in result { are_anchors_of(items, contents) }
 
-  if contents.repeated.size > 1 { return [placing.merged(contents.fixed + contents.repeated)] }
-  [contents.fixed, contents.repeated]
+  if contents.added_anchors.size > 1 {
+    return [placing.merged(contents.anchors + contents.added_anchors)]
+  }
+
+  [contents.anchors, contents.added_anchors]
 }
 
 fn as_stand_ins(items: [Item], stand_ins: StandIns) -> List<Item> {
@@ -149,8 +159,9 @@ fn as_stand_ins(items: [Item], stand_ins: StandIns) -> List<Item> {
 // Her pins follow her onto the added pages, unless they'd crowd out the buttons that moved there.
 // The counts of use stay with the originals. The home button comes last, so that it takes the cell
 // of any link that's one pin with it.
-fn repeated_anchors(fixed: [Item], home: Item, grid: Grid) -> List<Item> {
-  pins = fixed.filter(item => item.button != home.button).map(item => Item { ..item, uses: 0 })
+fn added_anchors(own_anchors: [Item], home: Item, grid: Grid) -> List<Item> {
+  pins =
+    own_anchors.filter(item => item.button != home.button).map(item => Item { ..item, uses: 0 })
   if 2 * (pins.size + 1) <= grid.size() { pins + [home] } else { [home] }
 }
 
@@ -165,14 +176,14 @@ fn fit_page(
   edit names: PageNames,
 ) -> List<Page> {
   claim if fails refusal {
-    is_overused(refusal, contents.fixed)
-      or is_overused(refusal, contents.repeated)
-      or is_overused(refusal, contents.movable)
+    is_overused(refusal, contents.anchors)
+      or is_overused(refusal, contents.added_anchors)
+      or is_overused(refusal, contents.loose)
   }
 
-  var pages = List<Page>(), name = copy contents.name, waiting = contents.movable[..]
+  var pages = List<Page>(), name = copy contents.name, waiting = contents.loose[..]
   loop {
-    anchored = if pages.is_empty() { contents.fixed[..] } else { contents.repeated[..] }
+    anchored = if pages.is_empty() { contents.anchors[..] } else { contents.added_anchors[..] }
     var cells = anchored_cells(anchored, grid, positions, stand_ins)
     var free = free_positions(cells, grid)
     if waiting.size <= free.size {
@@ -203,17 +214,17 @@ fn branch_page(
   edit names: PageNames,
 ) -> List<Page> {
   claim if fails refusal {
-    is_overused(refusal, contents.fixed)
-      or is_overused(refusal, contents.repeated)
-      or is_overused(refusal, contents.movable)
+    is_overused(refusal, contents.anchors)
+      or is_overused(refusal, contents.added_anchors)
+      or is_overused(refusal, contents.loose)
   }
 
-  first = anchored_cells(contents.fixed, grid, positions, stand_ins)
-  added = anchored_cells(contents.repeated, grid, positions, stand_ins)
+  first = anchored_cells(contents.anchors, grid, positions, stand_ins)
+  added = anchored_cells(contents.added_anchors, grid, positions, stand_ins)
 
   // The most used come first, so a refusal names the same button as it does for a chain.
   var own_cells = Map<Button, Cell>()
-  for item in contents.movable { own_cells[item.button] = to_cell(item) }
+  for item in contents.loose { own_cells[item.button] = to_cell(item) }
 
   items = weighed.filter(item => own_cells.has(item.button))
   room = Room { first: free_positions(first, grid).size, added: free_positions(added, grid).size }

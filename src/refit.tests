@@ -212,7 +212,7 @@ test "links with other symbols don't look alike, even if their labels read the s
 const one_by_three = Grid { rows: 1, columns: 3 }
 
 fn branched(sketches: [Str], grid: NewGrid, pins: Str = "") -> List<Text> {
-  sketches_of(fit_board(sketch_board(sketches, pins), grid, :tree))
+  sketches_of(fit_board(sketch_board(sketches, pins), grid, :branch))
 }
 
 test "added pages are named and saved level by level, and each old page's come together" {
@@ -257,7 +257,8 @@ test "a branch skips a name that a page has, or whose link would look like one o
     uses: 0,
   }
 
-  expect fit_board(sample, one_by_three, :tree).pages.map(page => page.name) == ["A", "A 2", "A 4"]
+  expect fit_board(sample, one_by_three, :branch).pages.map(page => page.name)
+    == ["A", "A 2", "A 4"]
 }
 
 test "a link may weigh more than a file can count, and a refusal names the same button" {
@@ -454,7 +455,7 @@ test "every page has the added home button, or one that she could already go hom
   kind: Kind,
 ) {
   (was, grid) = random_case(seed, kind)
-  now = fit_board(was, grid, each(:chain, :tree)) catch _ { return }
+  now = fit_board(was, grid, each(:chain, :branch)) catch _ { return }
   expect now.pages.size == 1 or buttons_of(now.pages[1]).any(button => {
     (button == model.added_home_button or model.can_go_home_by(was, button))
       and now.pages[1..].all(page => buttons_of(page).has(button))

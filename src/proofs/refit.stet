@@ -3,11 +3,11 @@ part of refit
 
 spec fn are_contents_of(contents: Contents, board: Board, home: Button, index: Int) -> Bool {
   0 <= index < board.pages.size
-    and hold_positions(contents.fixed, board, home, index)
-    and hold_positions(contents.repeated, board, home, index)
-    and have_true_uses(contents.fixed, board.pages[index])
-    and have_true_uses(contents.repeated, board.pages[index])
-    and have_true_uses(contents.movable, board.pages[index])
+    and hold_positions(contents.anchors, board, home, index)
+    and hold_positions(contents.added_anchors, board, home, index)
+    and have_true_uses(contents.anchors, board.pages[index])
+    and have_true_uses(contents.added_anchors, board.pages[index])
+    and have_true_uses(contents.loose, board.pages[index])
 }
 
 spec fn hold_positions(items: [Item], board: Board, home: Button, index: Int) -> Bool {
@@ -16,8 +16,8 @@ spec fn hold_positions(items: [Item], board: Board, home: Button, index: Int) ->
 
 spec fn are_anchors_of(items: [Item], contents: Contents) -> Bool {
   every item in items {
-    (any own in contents.fixed { own.button == item.button })
-      or any own in contents.repeated { own.button == item.button }
+    (any own in contents.anchors { own.button == item.button })
+      or any own in contents.added_anchors { own.button == item.button }
   }
 }
 
@@ -30,14 +30,20 @@ spec fn is_overused(refusal: Refusal, items: [Item]) -> Bool {
     and any item in items { item.button.words == words and item.uses > u32.max_value() }
 }
 
-proof fn cells_are_needed(board: Board, home: Button, index: Int, fixed: [Item], needed: Int) {
-  require fixed.size <= 1 << 48
-  require fixed.all_distinct(item => item.button)
-  require every item in fixed { must_be_on(board, home, index, item.button) }
-  require needed <= fixed.size + Int(has_loose_button(board, home, index))
+proof fn cells_are_needed(
+  board: Board,
+  home: Button,
+  index: Int,
+  own_anchors: [Item],
+  needed: Int,
+) {
+  require own_anchors.size <= 1 << 48
+  require own_anchors.all_distinct(item => item.button)
+  require every item in own_anchors { must_be_on(board, home, index, item.button) }
+  require needed <= own_anchors.size + Int(has_loose_button(board, home, index))
   claim refusals.needs_cells(board, home, index, needed)
 
-  staying = fixed.map(item => item.button)
+  staying = own_anchors.map(item => item.button)
   prove staying.all_distinct(button => button)
   prove every button in staying { must_be_on(board, home, index, button) }
 }
