@@ -52,7 +52,7 @@ fn traded(anchors: [Anchor], grid: Grid, found: [Size]) -> List<Size> {
   var sharing = Map<Size, List<Item>>()
   for i, position in found { sharing.get_or_insert(position, []).push(anchors[i].item) }
 
-  groups = sharing.values().map(group => placing.combined(group))
+  groups = sharing.values().map(group => placing.combined(group).aim())
   nearest = nearest_positions(groups, grid, grid.positions())
   var trades = Map<Size, Size>()
   for i, position in sharing.keys() { trades[position] = nearest[i] }
@@ -64,7 +64,7 @@ fn traded(anchors: [Anchor], grid: Grid, found: [Size]) -> List<Size> {
 // anchors move to nearer cells, the most used first, until no move saves anything.
 fn settle(anchors: [Anchor], grid: Grid, edit positions: List<Size>) {
   neighbors = neighbors_of(anchors)
-  weights = placing.weights(anchors.map(anchor => anchor.item))
+  pulls = placing.pulls(anchors.map(anchor => anchor.item.aim()))
   by_use = List.filled_by(anchors.size, i => i).sorted_by(i => -anchors[i].item.uses)
   var is_settled = false
   while not is_settled {
@@ -74,8 +74,7 @@ fn settle(anchors: [Anchor], grid: Grid, edit positions: List<Size>) {
         moves = moves_to(cell, i, anchors, neighbors, grid, positions) else continue
         saving = moves.sum(((moved, to)) => {
           anchor = anchors[moved]
-          weights[moved]
-            * (anchor.distance_to(grid, positions[moved]) - anchor.distance_to(grid, to))
+          pulls[moved] * (anchor.distance_to(grid, positions[moved]) - anchor.distance_to(grid, to))
         })
 
         if saving <= 0 { continue }

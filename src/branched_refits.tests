@@ -104,7 +104,7 @@ fn expect_branches(was: Board, now: Board, index: Size, needs: model.Needs) {
     for rank, button in ranked {
       if levels[rank] != level { continue }
       cell = Cell { button, uses: u32(uses_of(cells_of(old_page), button)) }
-      habit = Habit { place: places[rank], uses: weights[rank] }
+      habit = Habit { place: places[rank], priority: weights[rank] }
       waiting.push(Expected { cell, ranks: [rank], habit })
     }
 
@@ -118,7 +118,7 @@ fn expect_branches(was: Board, now: Board, index: Size, needs: model.Needs) {
       links.push(Expected {
         cell: Cell { button: Button { words, symbol: "⏩", action: :open(at) }, uses: 0 },
         ranks,
-        habit: Habit { place: places[ranks[0]], uses: ranks.sum(rank => weights[rank]) },
+        habit: Habit { place: places[ranks[0]], priority: ranks.sum(rank => weights[rank]) },
       })
     }
   }

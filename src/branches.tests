@@ -1,16 +1,17 @@
 import ./samples { sketch_page }
 
-fn items_of(sketch: Str) -> List<Item> { placing.items_of(sketch_page("A", sketch)) }
+// Each button weighs its own uses.
+fn weighed(sketch: Str) -> List<Weighed> { weights.weighed_items(sketch_page("A", sketch), Map()) }
 
 // Writes a link as its lead and its weight, and then its page in brackets.
-fn outline(entries: [Entry], items: [Item]) -> Text {
+fn outline(entries: [Entry], loose: [Weighed]) -> Text {
   var parts = List<Text>()
   for entry in entries {
-    words = items[entry.lead].button.words
+    words = loose[entry.lead].item.button.words
     if entry.behind.is_empty() {
       parts.push(words)
     } else {
-      parts.push("{words}:{entry.weight}[{outline(entry.behind, items)}]")
+      parts.push("{words}:{entry.weight}[{outline(entry.behind, loose)}]")
     }
   }
 
@@ -18,8 +19,8 @@ fn outline(entries: [Entry], items: [Item]) -> Text {
 }
 
 fn arranged(sketch: Str, first: Size, added: Size) -> Text {
-  items = items_of(sketch)
-  outline(arrange(items, Room { first, added }), items)
+  loose = weighed(sketch)
+  outline(arrange(loose, Room { first, added }), loose)
 }
 
 test "a level's pages are filled in reading order, whatever the buttons weigh" {
@@ -40,9 +41,9 @@ test "a tie in rank goes to the earlier first copy, and a button's place is its 
 }
 
 test "a link is placed by the weight of all that's behind it" {
-  items = items_of("a:3 b:4 . . . . . . .")
+  loose = weighed("a:3 b:4 . . . . . . .")
   grid = Grid { rows: 1, columns: 3 }
   button = Entry { lead: 1, weight: 4 }
-  expect positions([Entry { lead: 0, weight: 60 }, button], items, grid, [0, 2]) == [0, 2]
-  expect positions([Entry { lead: 0, weight: 2 }, button], items, grid, [0, 2]) == [2, 0]
+  expect positions([Entry { lead: 0, weight: 60 }, button], loose, grid, [0, 2]) == [0, 2]
+  expect positions([Entry { lead: 0, weight: 2 }, button], loose, grid, [0, 2]) == [2, 0]
 }

@@ -255,8 +255,8 @@ pub fn place_of(grid: Grid, position: Int) -> Place {
   }
 }
 
-// Where her hand expects a button, and how much she uses it.
-pub data Habit { place: Place, uses: Int }
+// Where her hand expects a button, and its uses, or on a branched page its weight.
+pub data Habit { place: Place, priority: Int }
 
 // Returns the squared distance from the expected place to a cell.
 pub fn Habit.reach(self, grid: Grid, position: Int) -> Int {
@@ -265,9 +265,9 @@ pub fn Habit.reach(self, grid: Grid, position: Int) -> Int {
 }
 
 // Returns how much less the button's move counts if it has the cell `to` in place of `from`.
-pub fn Habit.saving(self, grid: Grid, from: Int, to: Int, most_uses: Int) -> Int {
-  weight = 1 + 2000 * @uses / max(most_uses, 1)
-  weight * (@reach(grid, from) - @reach(grid, to))
+pub fn Habit.saving(self, grid: Grid, from: Int, to: Int, highest: Int) -> Int {
+  pull = 1 + 2000 * @priority / max(highest, 1)
+  pull * (@reach(grid, from) - @reach(grid, to))
 }
 
 pub fn positions_of(page: Page, button: Button) -> List<Int> {
@@ -280,7 +280,10 @@ pub fn habit_of(pages: [Page], button: Button) -> Habit? {
     .filter(each => buttons_of(each).has(button))
     .max_by(each => uses_of(cells_of(each), button))
   position = try positions_of(page, button).max_by(at => page.cells[at]?.uses else 0)
-  Habit { place: place_of(page.grid, position), uses: uses_of(pages.flat_map(cells_of), button) }
+  Habit {
+    place: place_of(page.grid, position),
+    priority: uses_of(pages.flat_map(cells_of), button),
+  }
 }
 
 // A cell of a new page, with the habit for its button unless it's empty.
@@ -288,12 +291,12 @@ pub data Seat { position: Int, habit: Habit? }
 
 // Returns true if no exchange among the seats, of any length, moves the buttons less in all.
 pub fn is_nearest(seats: [Seat], grid: Grid) -> Bool {
-  most_uses = seats.filter_map(seat => seat.habit?.uses).max() else 0
+  highest = seats.filter_map(seat => seat.habit?.priority).max() else 0
 
   // This is the cheapest run of moves that starts at one seat and ends at another.
   var costs = seats.map(from => seats.map(to => {
     habit = from.habit else return 0
-    -habit.saving(grid, from.position, to.position, most_uses)
+    -habit.saving(grid, from.position, to.position, highest)
   }))
 
   for via in 0..seats.size {

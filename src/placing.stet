@@ -6,9 +6,9 @@ import ./usage { uses_in, uses_on }
 // Grids of any size fill the same screen, so places are compared on one that's this wide and high.
 const screen_size = 960
 
-// The most used button counts this much more than an unused one. It's as high as keeps a cost,
-// which is a weight times a squared distance, within the u32 that the solver takes.
-const max_extra_weight = 2000
+// The highest priority counts this much more than a priority of 0. It's as high as keeps a cost,
+// which is a pull times a squared distance, within the u32 that the solver takes.
+const max_extra_pull = 2000
 
 type Coordinate = Int where 0 <= it <= screen_size
 
@@ -19,6 +19,11 @@ pub const bottom_left = Point { x: 0, y: screen_size }
 
 // A button that needs a cell, with the place where her hand expects it.
 pub data Item { button: Button, uses: Size, place: Point }
+
+// A place to be near, and how much that matters: a button's uses, or on a branched page its weight.
+pub data Aim { place: Point, priority: Size }
+
+pub fn Item.aim(self) -> Aim { Aim { place: @place, priority: @uses } }
 
 pub fn center(grid: Grid, position: Size) -> Point {
   require position < grid.size()
@@ -87,26 +92,26 @@ pub fn combined(items: [Item]) -> Item {
   Item { ..favorite, uses: items.sum(item => item.uses) }
 }
 
-// Returns how much each item's move counts, which is more the more that its button is used.
-pub fn weights(items: [Item]) -> List<Int> {
-  most_uses = items.map(item => item.uses).max() else return []
-  items.map(item => 1 + Int(i128(item.uses) * max_extra_weight / max(most_uses, 1)))
+// Returns each aim's pull, which is how much its move counts.
+pub fn pulls(aims: [Aim]) -> List<Int> {
+  highest = aims.map(aim => aim.priority).max() else return []
+  aims.map(aim => 1 + Int(i128(aim.priority) * max_extra_pull / max(highest, 1)))
 }
 
-// Gives each item one of the free positions, so that the items move as little as they can in all,
-// by their weights. Distances are squared, so two short moves beat one long one, and neighbors tend
-// to stay in order.
-pub fn nearest_positions(items: [Item], grid: Grid, free: [Size]) -> List<Size> {
-  require items.size <= free.size
+// Gives each aim one of the free positions, so that they move as little as they can in all, by
+// their pulls. Distances are squared, so two short moves beat one long one, and neighbors tend to
+// stay in order.
+pub fn nearest_positions(aims: [Aim], grid: Grid, free: [Size]) -> List<Size> {
+  require aims.size <= free.size
 
   centers = free.map(position => center(grid, position))
   var costs = List<u32>()
-  for i, weight in weights(items) {
+  for i, pull in pulls(aims) {
     for place in centers {
-      costs.push(u32(weight * squared_distance(items[i].place, place)))
+      costs.push(u32(pull * squared_distance(aims[i].place, place)))
     }
   }
 
-  graph.min_cost_assignment(items.size, free.size, costs)
-    .map(column => free[column else panic("there's a free position for each item")])
+  graph.min_cost_assignment(aims.size, free.size, costs)
+    .map(column => free[column else panic("there's a free position for each aim")])
 }

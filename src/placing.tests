@@ -1,8 +1,9 @@
-import ./samples { phrase, sketch_page }
+import ./samples { sketch_page }
 
 // Returns the positions that the sketch's buttons get on an empty grid, from the most used down.
 fn placed(sketch: Str, grid: Grid) -> List<Size> {
-  nearest_positions(ranked_items(sketch_page("A", sketch)), grid, grid.positions())
+  aims = ranked_items(sketch_page("A", sketch)).map(item => item.aim())
+  nearest_positions(aims, grid, grid.positions())
 }
 
 test "buttons are ranked by use, then in reading order, and copies become one" {
@@ -26,41 +27,35 @@ test "the farthest move of the most used button has a cost that fits" {
   grid = Grid { rows: 32, columns: 32 }
 
   // A link may weigh as much as the uses of a whole board.
-  uses: Size = each(0xffff_ffff, 1 << 56)
-  item = Item { button: phrase("a"), uses, place: bottom_left }
-  expect nearest_positions([item], grid, [31]) == [31]
+  priority: Size = each(0xffff_ffff, 1 << 56)
+  expect nearest_positions([Aim { place: bottom_left, priority }], grid, [31]) == [31]
 }
 
 type Position = Int where 0 <= it < 35
 type Uses = Int where 1 <= it <= 10
 
-// One button has 2,000 uses, so that each weight is exactly one more than the uses.
+// One button has 2,000 uses, so that each pull is exactly one more than the uses.
 test "no other arrangement moves the buttons less" (places: [Position; 3], uses: [Uses; 2]) {
   from = Grid { rows: 5, columns: 7 }
   to = Grid { rows: 2, columns: 3 }
   counts: [Size; 3] = [2000, 200 * uses[0], 20 * uses[1]]
-  items = List.filled_by(3, i => Item {
-    button: phrase("a"),
-    uses: counts[i],
-    place: center(from, places[i]),
-  })
-
+  aims = List.filled_by(3, i => Aim { place: center(from, places[i]), priority: counts[i] })
   free: List<Size> = [0, 1, 3, 5]
-  best = movement(items, to, nearest_positions(items, to, free))
+  best = movement(aims, to, nearest_positions(aims, to, free))
   for a in free {
     for b in free {
       for c in free {
-        if a != b and b != c and a != c { expect best <= movement(items, to, [a, b, c]) }
+        if a != b and b != c and a != c { expect best <= movement(aims, to, [a, b, c]) }
       }
     }
   }
 }
 
-fn movement(items: [Item], grid: Grid, positions: [Size]) -> Int {
-  expect Set.of(positions).size == items.size
+fn movement(aims: [Aim], grid: Grid, positions: [Size]) -> Int {
+  expect Set.of(positions).size == aims.size
   var total = 0
-  for i, item in items {
-    total += (item.uses + 1) * squared_distance(item.place, center(grid, positions[i]))
+  for i, aim in aims {
+    total += (aim.priority + 1) * squared_distance(aim.place, center(grid, positions[i]))
   }
 
   total

@@ -206,7 +206,7 @@ fn fit_page(
 // `first_added`. `weighed` has the old page's buttons in reading order, with their weights.
 fn branch_page(
   contents: Contents,
-  weighed: [Item],
+  weighed: [weights.Weighed],
   grid: NewGrid,
   positions: Map<Button, Size>,
   stand_ins: StandIns,
@@ -226,14 +226,14 @@ fn branch_page(
   var own_cells = Map<Button, Cell>()
   for item in contents.loose { own_cells[item.button] = to_cell(item) }
 
-  items = weighed.filter(item => own_cells.has(item.button))
+  loose = weighed.filter(each => own_cells.has(each.item.button))
   room = Room { first: free_positions(first, grid).size, added: free_positions(added, grid).size }
   var pages = List<Page>(), waiting = Deque<(Text, List<branches.Entry>)>()
-  waiting.push_back((contents.name, branches.arrange(items, room)))
+  waiting.push_back((contents.name, branches.arrange(loose, room)))
   while waiting.pop_front() is some((name, entries)) {
     var cells = if pages.is_empty() { copy first } else { copy added }
-    for i, position in branches.positions(entries, items, grid, free_positions(cells, grid)) {
-      lead = items[entries[i].lead].button
+    for i, position in branches.positions(entries, loose, grid, free_positions(cells, grid)) {
+      lead = loose[entries[i].lead].item.button
       if entries[i].behind.is_empty() {
         cells[position] = own_cells[lead]
         continue
@@ -277,7 +277,7 @@ fn added_link(words: Str, page: Size) -> Cell {
 fn fill(edit cells: [Cell?], grid: Grid, free: [Size], items: [Item]) {
   claim if fails refusal { is_overused(refusal, items) }
 
-  for i, position in placing.nearest_positions(items, grid, free) {
+  for i, position in placing.nearest_positions(items.map(item => item.aim()), grid, free) {
     cells[position] = to_cell(items[i])
   }
 }

@@ -540,7 +540,7 @@ test "no other arrangement of a page's loose buttons moves them less" (seed: u64
   }
 }
 
-// This doesn't depend on how the layout weighs a move.
+// This doesn't depend on how much a move counts in the layout.
 test "no button gives up a nearer cell to an empty one, or to a less used button that gains less" (
   seed: u64,
   kind: Kind,
@@ -557,7 +557,7 @@ test "no button gives up a nearer cell to an empty one, or to a less used button
           if loss <= 0 { continue }
           rival = nearer.habit else panic("a nearer cell is empty")
           gain = rival.reach(grid, seat.position) - rival.reach(grid, nearer.position)
-          expect gain > 0 and (rival.uses > habit.uses or gain >= loss)
+          expect gain > 0 and (rival.priority > habit.priority or gain >= loss)
         }
       }
     }
@@ -566,7 +566,7 @@ test "no button gives up a nearer cell to an empty one, or to a less used button
 
 // A home button that the refit adds aims for the bottom left corner.
 fn anchor_habit(was: Board, anchor: Button) -> Habit {
-  habit_of(was.pages, anchor) else Habit { place: model.Place { x: 0, y: 960 }, uses: 0 }
+  habit_of(was.pages, anchor) else Habit { place: model.Place { x: 0, y: 960 }, priority: 0 }
 }
 
 // Returns both boards with the links of each pin made into one button, and then their anchors.
@@ -610,7 +610,7 @@ fn expect_no_better_move(before: Board, after: Board) {
   grid = now.pages[0].grid
   habits = Map.of(anchors, anchor => (anchor, anchor_habit(was, anchor)))
   positions = Map.of(anchors, anchor => (anchor, position_on(now.pages, anchor)))
-  most_uses = habits.values().map(habit => habit.uses).max() else return
+  most_uses = habits.values().map(habit => habit.priority).max() else return
   pages = now.pages.map(page => buttons_of(page).filter(button => positions.has(button)))
   met = Map.of(anchors, anchor => {
     shared = pages.filter(page => page.has(anchor)).flat_map(page => page)

@@ -4,6 +4,8 @@ import ./board { Board, Button, Page }
 import ./placing { Item }
 import ./presses
 
+pub data Weighed { item: Item, weight: Size }
+
 // For each page, returns the links that routes to pages press there, each with the uses of the
 // phrases on those pages.
 pub fn uses_behind(board: Board) -> List<Map<Button, Size>> {
@@ -28,8 +30,8 @@ fn phrase_uses(page: Page) -> Size {
   })
 }
 
-// Returns the page's buttons in reading order, with their weights in place of their uses.
-pub fn weighed_items(page: Page, behind: Map<Button, Size>) -> List<Item> {
+// Returns the page's buttons in reading order.
+pub fn weighed_items(page: Page, behind: Map<Button, Size>) -> List<Weighed> {
   placing.items_of(page)
-    .map(item => Item { ..item, uses: max(item.uses, behind.get(item.button) else 0) })
+    .map(item => Weighed { item, weight: max(item.uses, behind.get(item.button) else 0) })
 }

@@ -8,7 +8,7 @@ fn weighed(sketches: [Str], pins: Str = "") -> List<Text> {
   behind = uses_behind(sample)
   List.filled_by(sample.pages.size, index => {
     weighed_items(sample.pages[index], behind[index])
-      .map(item => "{item.button.words}:{item.uses}")
+      .map(each => "{each.item.button.words}:{each.weight}")
       .join(" ")
   })
 }
@@ -36,7 +36,7 @@ test "each button's weight is the model's" (seed: u64, kind: Kind) {
   (sample, _) = random_case(seed, kind)
   for index, behind in uses_behind(sample) {
     page = sample.pages[index]
-    expect weighed_items(page, behind).map(item => (item.button, Int(item.uses)))
+    expect weighed_items(page, behind).map(each => (each.item.button, Int(each.weight)))
       == model.buttons_of(page).map(button => (button, model.weight_of(sample, index, button)))
   }
 }
