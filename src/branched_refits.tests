@@ -37,7 +37,7 @@ fn only(page: Page, buttons: [Button]) -> List<Cell?> {
 
 test "refusals, anchors and the pages that fit are the same as for chains" (seed: u64, kind: Kind) {
   (was, grid) = if each(true, false) { random_case(seed, kind) } else { blank_case(seed, kind) }
-  chained = fit_board(was, grid) catch refusal {
+  chained = fit_board(was, grid, :chain) catch refusal {
     expect fit_board(was, grid, :branch) fails other and other == refusal
     return
   }

@@ -54,7 +54,7 @@ pub spec fn uses_along(pages: [Page], family: [Size], button: Button) -> Int {
   family.sum(at => if at < pages.size { uses_on(pages[at], button) } else { 0 })
 }
 
-pub fn check_buttons_kept(was: Board, now: Board, shape: Shape = :chain) -> Bool {
+pub fn check_buttons_kept(was: Board, now: Board, shape: Shape) -> Bool {
   claim if result { keeps_buttons(was, now, shape) }
 
   if now.pages.size < was.pages.size { return false }

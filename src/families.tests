@@ -38,7 +38,11 @@ test "a link that opens another page, or is lost or invented, is caught" {
   expect not passes([home, food, "mum:7 b>0:8", "lost:9"])
   expect not passes([home, "tea:6 hi:5 c>2", people, "lost:9"])
   expect not passes([home, "tea:6 hi:5 b>1", people, "lost:9"])
-  expect not check_buttons_kept(sketch_board(["b>1 also>1", "."]), sketch_board(["b>1", "."]))
+  expect not check_buttons_kept(
+    sketch_board(["b>1 also>1", "."]),
+    sketch_board(["b>1", "."]),
+    :chain,
+  )
 }
 
 test "a phrase that's lost from a page, or put on another, is caught" {
@@ -55,7 +59,7 @@ test "a page that's missing, renamed, stray or in two families is caught" {
 
   var renamed = was()
   renamed.pages[1].name = "Drinks"
-  expect not check_buttons_kept(was(), renamed)
+  expect not check_buttons_kept(was(), renamed, :chain)
 }
 
 test "only with --branch may a page open several added pages" {

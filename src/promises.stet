@@ -103,7 +103,7 @@ pub spec fn keeps_promises(was: Board, now: Board, grid: Grid, shape: Shape) -> 
 }
 
 // Returns a promise that the new board breaks, if there is one.
-pub fn first_broken(was: Board, now: Board, grid: Grid, shape: Shape = :chain) -> Promise? {
+pub fn first_broken(was: Board, now: Board, grid: Grid, shape: Shape) -> Promise? {
   claim if result is none { keeps_promises(was, now, grid, shape) }
 
   if not now.pages.all(page => page.grid == grid) { return :grid }

@@ -32,7 +32,7 @@ data Contents {
 // Every added page has at least the home button.
 fn Contents.overflows(self) -> Bool { not @added_anchors.is_empty() }
 
-pub fn fit_board(board: Board, grid: NewGrid, shape: Shape = :chain) -> Board fails Refusal {
+pub fn fit_board(board: Board, grid: NewGrid, shape: Shape) -> Board fails Refusal {
   claim if succeeds { promises.keeps_promises(board, result, grid, shape) }
   claim if fails refusal {
     last way_home.home_item returned home and is_justified(refusal, board, home.button, grid)

@@ -6,7 +6,7 @@ const two_by_two = Grid { rows: 2, columns: 2 }
 const two_by_three = Grid { rows: 2, columns: 3 }
 
 fn fitted(sketches: [Str], grid: NewGrid, pins: Str = "") -> List<Text> {
-  sketches_of(fit_board(sketch_board(sketches, pins), grid))
+  sketches_of(fit_board(sketch_board(sketches, pins), grid, :chain))
 }
 
 test "a home page that just fits gets nothing added" {
@@ -93,16 +93,16 @@ test "the home button and a pin don't end up in each other's places" {
 test "an added page doesn't take the name of another" {
   var sample = sketch_board(["a b c d e b>1", "f"])
   sample.pages[1].name = "A 2"
-  expect fit_board(sample, two_by_two).pages.map(page => page.name) == ["A", "A 2", "A 3"]
+  expect fit_board(sample, two_by_two, :chain).pages.map(page => page.name) == ["A", "A 2", "A 3"]
 }
 
 test "a link to an added page doesn't look like one of her buttons" {
   var sample = sketch_board(["a b c d e b>1", "f top>0"])
   (symbol, words) = each(("⏩", "A 2"), ("", "⏩ A 2"))
   sample.pages[1].cells[1] = Cell { button: Button { words, symbol, action: :open(0) }, uses: 0 }
-  now = fit_board(sample, two_by_two)
+  now = fit_board(sample, two_by_two, :chain)
   expect now.pages.map(page => page.name) == ["A", "B", "A 3"]
-  expect fit_board(now, two_by_two) == now
+  expect fit_board(now, two_by_two, :chain) == now
 }
 
 test "pins that can't fit are refused" {
@@ -184,14 +184,14 @@ fn as_home(button: Button) -> Button {
 
 test "look-alike pins are separate if one is the home button, and another's page is given it" {
   was = with_buttons(sketch_board(["hi", "go>0 . . .", ". . . go>1"], pins: "go>0 go>1"), as_home)
-  expect sketches_of(fit_board(was, one_by_four))[1..]
+  expect sketches_of(fit_board(was, one_by_four, :chain))[1..]
     == ["B: Home_page>0 . . .", "C: Home_page>0 . . Home_page>1"]
 }
 
 test "the home button is one pin with a link that only the home page has" {
   sketches = ["a:4 b:3 c:2 d:1 go>1:9", "go>0 . . ."]
   was = with_buttons(sketch_board(sketches, pins: "go>0 go>1"), as_home)
-  expect sketches_of(fit_board(was, one_by_four))
+  expect sketches_of(fit_board(was, one_by_four, :chain))
     == ["A: a:4 b:3 A_2>2 Home_page>1:9", "B: . . . Home_page>0", "A 2: . c:2 d:1 Home_page>0"]
 }
 
@@ -203,7 +203,7 @@ test "links with other symbols don't look alike, even if their labels read the s
   ]
   was.pages[1].cells[1] = Cell { button: was.pins[0], uses: 0 }
   was.pages[2].cells[3] = Cell { button: was.pins[1], uses: 0 }
-  expect sketches_of(fit_board(was, one_by_four))[1..]
+  expect sketches_of(fit_board(was, one_by_four, :chain))[1..]
     == ["B: Home_page>0 back>2 . .", "C: Home_page>0 . . x_back>1"]
 }
 
@@ -277,22 +277,22 @@ fn refusal_of(was: Board, grid: Grid) -> Refusal? {
   needs = model.needs_of(was, grid)
   if needs.find_where(each => each.fewest_cells() > grid.size()) is some(index) {
     crowded = Refusal.crowded(was.pages[index].name, needs[index].fewest_cells())
-    expect fit_board(was, grid) fails refusal and refusal == crowded
+    expect fit_board(was, grid, :chain) fails refusal and refusal == crowded
     return crowded
   }
 
   if not model.can_anchor(was, grid) {
-    expect fit_board(was, grid) fails :pins_clash
+    expect fit_board(was, grid, :chain) fails :pins_clash
     return :pins_clash
   }
 
   overused = model.overused_words(was)
   if overused.first() is some(first) {
-    expect fit_board(was, grid) fails :too_many_uses(words) and overused.has(words)
+    expect fit_board(was, grid, :chain) fails :too_many_uses(words) and overused.has(words)
     return :too_many_uses(first)
   }
 
-  expect fit_board(was, grid) succeeds
+  expect fit_board(was, grid, :chain) succeeds
   none
 }
 
@@ -320,13 +320,13 @@ test "the tangled boards reach every refusal, and often fit with more pins than 
 
 test "pins that can be placed one at a time are never refused, however many there are" (seed: u64) {
   (was, grid) = many_pins_case(seed)
-  expect fit_board(was, grid) succeeds
+  expect fit_board(was, grid, :chain) succeeds
 }
 
 // Returns a random board and a refit of it, unless that's refused.
 fn random_refit(seed: u64, kind: Kind) -> (Board, Board)? {
   (was, grid) = random_case(seed, kind)
-  now = fit_board(was, grid) catch _ {
+  now = fit_board(was, grid, :chain) catch _ {
     expect refusal_of(was, grid) is not none
     return none
   }
@@ -389,14 +389,18 @@ test "no phrase is farther than one that she uses less, or moves while there's r
 
 test "a second refit to the same grid changes nothing" (seed: u64, kind: Kind) {
   (was, now) = random_refit(seed, kind) else return
-  expect model.uncovers_home_button(was, now) or fit_board(now, now.pages[0].grid) == now
+  expect model.uncovers_home_button(was, now) or fit_board(now, now.pages[0].grid, :chain) == now
 }
 
 test "a passed-over link that moved to an added page may be the home button of a second refit" {
-  now = fit_board(sketch_board(["a:4 b:3 c:2 / d:2 . games>0:1", ". games>0 / . ."]), two_by_two)
+  now = fit_board(
+    sketch_board(["a:4 b:3 c:2 / d:2 . games>0:1", ". games>0 / . ."]),
+    two_by_two,
+    :chain,
+  )
   expect sketches_of(now)[1..]
     == ["B: . games>0 / Home_page>0 .", "A 2: d:2 . / Home_page>0 games>0:1"]
-  expect sketches_of(fit_board(now, two_by_two))[1] == "B: . . / Home_page>0 games>0"
+  expect sketches_of(fit_board(now, two_by_two, :chain))[1] == "B: . . / Home_page>0 games>0"
 }
 
 test "her home button has one position, and is on every page but home" (seed: u64, kind: Kind) {
@@ -437,7 +441,7 @@ test "if she can go home by a button that's on every page, no page is given anot
 ) {
   (was, grid) = homeward_case(seed, kind)
   if refusal_of(was, grid) is not none { return }
-  now = fit_board(was, grid)
+  now = fit_board(was, grid, :chain)
   can_leave_home =
     buttons_of(was.pages[home_page]).any(button => button.action is :open(to) and to != home_page)
   for index, page in was.pages {
@@ -447,7 +451,7 @@ test "if she can go home by a button that's on every page, no page is given anot
     })
   }
 
-  expect model.uncovers_home_button(was, now) or fit_board(now, grid) == now
+  expect model.uncovers_home_button(was, now) or fit_board(now, grid, :chain) == now
 }
 
 test "every page has the added home button, or one that she could already go home by" (
@@ -468,7 +472,7 @@ test "every page has a way home that she can see, unless hers is blank on every 
 ) {
   (was, grid) = blank_case(seed, kind)
   if refusal_of(was, grid) is not none { return }
-  for page in fit_board(was, grid).pages[1..] {
+  for page in fit_board(was, grid, :chain).pages[1..] {
     expect buttons_of(page).any(button => {
       is_known = model.can_go_home_by(was, button)
         and was.pages[1..].all(old_page => buttons_of(old_page).has(button))
@@ -646,7 +650,7 @@ test "among dozens of pins, none is kept from a nearer cell by those that would 
   seed: u64,
 ) {
   (was, grid) = many_pins_case(seed)
-  expect_no_better_move(was, fit_board(was, grid))
+  expect_no_better_move(was, fit_board(was, grid, :chain))
 }
 
 test "if the anchors all meet on a page, no other arrangement moves them less" (

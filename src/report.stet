@@ -13,7 +13,7 @@ const max_symbol_columns = 10  // This is only for a phrase that's too wide.
 const heading: List<Text> = ["Phrase", "Uses", "Before", "After", "Change"]
 const alignments: List<unicode.Align> = [:left, :right, :right, :right, :right, :left]
 
-pub fn compare(was: Board, now: Board, with_routes: Bool = false) -> Text {
+pub fn compare(was: Board, now: Board, with_routes: Bool) -> Text {
   // The report begins with a table that has a true line for each phrase, and no other lines.
   claim any rows: List<Row>, lines: List<List<Text>> {
     are_true_rows(rows, was, now)

@@ -4,7 +4,7 @@ import ./samples { phrase, sketch_board }
 test "each phrase has one row, with the uses of all its copies" {
   was = sketch_board(["hi:2 bye:1 b>1:50", "tea:3 hi:4", "lost:9"])
   now = sketch_board(["hi tea b>1", "d>3", "lost", "bye"])
-  expect compare(was, now) == """
+  expect compare(was, now, with_routes: false) == """
     Phrase  Uses  Before  After  Change
     lost       9       -      -
     hi         6       1      1
@@ -41,19 +41,19 @@ test "a long route isn't cut" {
 
 test "a board that has never been used has no average" {
   unused = sketch_board(["hi"])
-  expect compare(unused, unused).ends_with("\nPages: 1 before, 1 after.\n")
+  expect compare(unused, unused, with_routes: false).ends_with("\nPages: 1 before, 1 after.\n")
 }
 
 test "a phrase can't send escapes to the terminal" {
   hostile = sketch_board(["\u{1b}[2J"])
-  expect not compare(hostile, hostile).contains("\u{1b}")
+  expect not compare(hostile, hostile, with_routes: false).contains("\u{1b}")
 }
 
 // Returns the report's table for a board that has only this phrase.
 fn table_of(only: Button) -> List<Text> {
   var sample = sketch_board(["."])
   sample.pages[0].cells[0] = Cell { button: only, uses: 7 }
-  compare(sample, sample).lines()[..2].map(line => copy line)
+  compare(sample, sample, with_routes: false).lines()[..2].map(line => copy line)
 }
 
 // Returns what that table shows of the phrase, and expects its numbers to follow.
@@ -86,7 +86,7 @@ test "a line break counts as the mark that's shown for it" {
 test "phrases that look alike once cut have a line each" {
   start = "a".repeat(39)
   sample = sketch_board(["{start}bb:2 b>1", "{start}cc:1"])
-  expect compare(sample, sample).lines()[1..3]
+  expect compare(sample, sample, with_routes: false).lines()[1..3]
     == ["{start}…     2       1      1", "{start}…     1       2      2"]
 }
 
