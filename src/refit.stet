@@ -11,7 +11,7 @@ import ./looks { StandIns }
 import ./placing { Item }
 import ./promises
 import ./refusals { Refusal, has_loose_button, holds_position, is_justified, must_be_on }
-import ./report
+import ./short_labels
 import ./usage { uses_on }
 import ./way_home
 import ./weights
@@ -239,7 +239,7 @@ fn branch_page(
         continue
       }
 
-      hint = ": {report.phrase_text(lead)}"
+      hint = ": {short_labels.of(lead)}"
       next_name = names.next(contents.name, hint)
       cells[position] = added_link(next_name + hint, first_added + pages.size + waiting.size)
       waiting.push_back((next_name, entries[i].behind))

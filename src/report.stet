@@ -3,13 +3,12 @@ import unicode
 import ./board { Board, Button, has_button, home_page }
 import ./presses { is_fewest }
 import ./routes { Press, says }
+import ./short_labels
 import ./usage { uses_on }
 
 // A count of presses is none if no route from home leads to the phrase.
 data Row { phrase: Button, uses: Int, before: Int?, after: Int? }
 
-const max_phrase_columns = 40
-const max_symbol_columns = 10  // This is only for a phrase that's too wide.
 const heading: List<Text> = ["Phrase", "Uses", "Before", "After", "Change"]
 const alignments: List<unicode.Align> = [:left, :right, :right, :right, :right, :left]
 
@@ -74,7 +73,7 @@ fn table_lines(rows: [Row], now: Board, with_routes: Bool) -> List<List<Text>> {
   if with_routes { lines[0].push("Route") }
   for row in rows {
     var line: List<Text> = [
-      phrase_text(row.phrase),
+      short_labels.of(row.phrase),
       "{row.uses}",
       count_text(row.before),
       count_text(row.after),
@@ -87,26 +86,6 @@ fn table_lines(rows: [Row], now: Board, with_routes: Bool) -> List<List<Text>> {
 
   lines
 }
-
-// A picture's long name is cut first, so that it can't hide the words. A link to a branch shows its
-// lead in the same way.
-pub fn phrase_text(phrase: Button) -> Text {
-  label = phrase.label()
-  whole = drawn(label)
-  if unicode.display_width(whole) <= max_phrase_columns { return label }
-
-  symbol = drawn(phrase.symbol)
-  if phrase.words.is_empty() or unicode.display_width(symbol) <= max_symbol_columns {
-    return unicode.truncate(whole, max_phrase_columns)
-  }
-
-  shorter = Button { ..phrase, symbol: unicode.truncate(symbol, max_symbol_columns) }
-  unicode.truncate(drawn(shorter.label()), max_phrase_columns)
-}
-
-// Returns the text as the table will draw it, where a control character, such as a line break,
-// becomes a mark that takes a column.
-fn drawn(text: Text) -> Text { unicode.format_table([[text]], []).trim_suffix("\n") }
 
 fn count_text(count: Int?) -> Text {
   if count is some(known) { "{known}" } else { "-" }
