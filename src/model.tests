@@ -64,7 +64,10 @@ pub fn can_go_home_by(board: Board, button: Button) -> Bool {
 pub fn home_button(board: Board) -> Button {
   cells = board.pages.flat_map(cells_of)
   away = board.pages[1..]
-  own = cells.map(cell => cell.button).filter(button => {
+  ranked = board.pages.flat_map(
+    page => buttons_of(page).sorted_by(button => -uses_of(cells_of(page), button))
+  )
+  own = ranked.filter(button => {
     is_everywhere = away.all(page => buttons_of(page).has(button))
     is_findable = is_everywhere or shows_something(button)
     can_go_home_by(board, button) and is_findable and cells.all(other => {

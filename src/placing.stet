@@ -1,6 +1,6 @@
 // Finds cells on the new grid that are near where buttons used to be.
 import graph
-import ./board { Button, Grid, Page, has_button }
+import ./board { Button, Cell, Grid, Page, has_button }
 import ./usage { uses_in, uses_on }
 
 // Grids of any size fill the same screen, so places are compared on one that's this wide and high.
@@ -66,10 +66,14 @@ pub fn items_of(page: Page) -> List<Item> {
     }
 
     cell = slot else continue
-    items.push(Item { button: cell.button, uses: cell.uses, place: center(page.grid, position) })
+    items.push(item_at(page.grid, position, cell))
   }
 
   merged(items)
+}
+
+pub fn item_at(grid: Grid, position: Size, cell: Cell) -> Item {
+  Item { button: cell.button, uses: cell.uses, place: center(grid, position) }
 }
 
 // Makes one item of each button's copies.

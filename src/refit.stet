@@ -52,7 +52,7 @@ fn lay_out(board: Board, grid: NewGrid, shape: Shape) -> Board {
   }
 
   items = board.pages.map(page => placing.ranked_items(page))
-  home = way_home.home_item(board, items)
+  home = way_home.home_item(board)
   pins = Set.of(board.pins)
   var contents = List<Contents>()
   for index in 0..board.pages.size {

@@ -1,6 +1,6 @@
 // Chooses the button that leads home from every page.
 import unicode
-import ./board { Board, Button, has_button, home_page }
+import ./board { Board, Button, Page, has_button, home_page }
 import ./placing { Item }
 import ./presses { can_reach }
 
@@ -8,6 +8,13 @@ import ./presses { can_reach }
 const added_button = Button { words: "Home page", symbol: "🏠", action: :open(home_page) }
 
 const braille_blank = '\u{2800}'
+
+// One of her links to home, with the uses of all its copies and the place where she uses it most.
+// `pages_away` counts the pages that have it, apart from home itself.
+data LinkHome { item: Item, pages_away: Int }
+
+// The labels of her buttons that don't lead home.
+data OtherLabels { of_phrases: Set<Text>, of_links: Set<Text> }
 
 // She can get to some page besides home, and go home from it by this button.
 spec fn is_known_way_home(board: Board, button: Button) -> Bool {
@@ -18,47 +25,68 @@ spec fn is_known_way_home(board: Board, button: Button) -> Bool {
   }
 }
 
-// Returns her own home button if she has one, as an unused copy for the pages that lack it. `pages`
-// has the buttons of each of the board's pages.
-pub fn home_item(board: Board, pages: [List<Item>]) -> Item {
+// Returns her own home button if she has one, as an unused copy for the pages that lack it.
+pub fn home_item(board: Board) -> Item {
   claim result.uses == 0
   claim result.button == added_button or is_known_way_home(board, result.button)
 
-  items = pages.flat_map(items => items)
-  link_labels = labels(items, item => item.button.action is :open(to) and to != home_page)
-  phrase_labels = labels(items, item => item.button.action is :say)
-
-  // For each link to home, this counts the pages that have it, apart from home itself.
-  var page_counts = Map<Button, Int>()
-  for item in pages[1..].flat_map(away => away.filter(leads_home)) {
-    page_counts.increment(item.button)
-  }
-
-  // A label such as "Back", which opens another page elsewhere, would mislead her. So would one
-  // that she can also say or can't see, unless she already has that link on every page.
+  links = links_home(board)
   known = known_ways_home(board)
-  copies = items.filter(leads_home).group_by(item => item.button)
-  candidates = copies.keys().filter(button => {
-    is_everywhere = (page_counts.get(button) else 0) == pages.size - 1
-    label = button.label()
-    known.has(button)
-      and not link_labels.has(label)
-      and (is_everywhere or not (is_blank(label) or phrase_labels.has(label)))
+  labels = other_labels(board)
+
+  // She may never have gone home by a link that's only on the home page, or is out of reach.
+  candidates = links.keys().filter(button => {
+    is_everywhere = links[button].pages_away == board.pages.size - 1
+    known.has(button) and not would_confuse(button.label(), labels, is_everywhere)
   })
 
-  // She knows best the one that's on the most of those pages, and then the one that she uses most.
+  // She knows best the one that's on the most pages, and then the one that she uses most.
   best = candidates.min_by(button => {
-    (-(page_counts.get(button) else 0), -copies[button].sum(item => item.uses), button.label())
+    (-links[button].pages_away, -links[button].item.uses, button.label())
   })
 
   // Even if it was passed over, she may have the very button that would be added, and know its
   // place.
-  own = items.filter(item => item.button == (best else added_button))
-  if own.is_empty() {
-    return Item { button: added_button, uses: 0, place: placing.bottom_left }
+  button = best else added_button
+  Item { button, uses: 0, place: links.get(button)?.item.place else placing.bottom_left }
+}
+
+// `is_everywhere` says that every page besides home already has the link with this label.
+fn would_confuse(label: Text, labels: OtherLabels, is_everywhere: Bool) -> Bool {
+  // A label such as "Back" may open another page elsewhere.
+  if labels.of_links.has(label) { return true }
+
+  // She's used to a link that every page has, however it looks.
+  if is_everywhere { return false }
+
+  // On a page that's given the link, she wouldn't see it, or would take it for her phrase.
+  is_blank(label) or labels.of_phrases.has(label)
+}
+
+fn links_home(board: Board) -> Map<Button, LinkHome> {
+  var copies = Map<Button, List<Item>>(), pages_away = Map<Button, Int>()
+  for index, page in board.pages {
+    for item in links_home_on(page) {
+      copies.get_or_insert(item.button, []).push(item)
+      pages_away.get_or_insert(item.button, 0) += Int(index != home_page)
+    }
   }
 
-  Item { ..placing.combined(own), uses: 0 }
+  Map.of_pairs(copies.map((button, items) => {
+    (button, LinkHome { item: placing.combined(items), pages_away: pages_away[button] })
+  }))
+}
+
+// Copies of a link count as one. The most used come first, and so win a tie between equal labels.
+fn links_home_on(page: Page) -> List<Item> {
+  var copies = List<Item>()
+  for position, slot in page.cells {
+    if slot is some(cell) and leads_home(cell.button) {
+      copies.push(placing.item_at(page.grid, position, cell))
+    }
+  }
+
+  placing.merged(copies).sorted_by(item => -item.uses)
 }
 
 fn known_ways_home(board: Board) -> Set<Button> {
@@ -69,11 +97,27 @@ fn known_ways_home(board: Board) -> Set<Button> {
   for index, page in board.pages {
     if index == home_page or depths[index] is none { continue }
     for slot in page.cells {
-      if slot is some(cell) and cell.button.action == :open(home_page) { known.add(cell.button) }
+      if slot is some(cell) and leads_home(cell.button) { known.add(cell.button) }
     }
   }
 
   known
+}
+
+fn other_labels(board: Board) -> OtherLabels {
+  var labels = OtherLabels { of_phrases: Set(), of_links: Set() }
+  for page in board.pages {
+    for slot in page.cells {
+      cell = slot else continue
+      if cell.button.action is :say {
+        labels.of_phrases.add(cell.button.label())
+      } else if not leads_home(cell.button) {
+        labels.of_links.add(cell.button.label())
+      }
+    }
+  }
+
+  labels
 }
 
 fn is_blank(label: Str) -> Bool {
@@ -85,8 +129,4 @@ fn is_blank(label: Str) -> Bool {
   })
 }
 
-fn leads_home(item: Item) -> Bool { item.button.action == :open(home_page) }
-
-fn labels(items: [Item], is_wanted: fn(Item) -> Bool) -> Set<Text> {
-  Set.of(items.filter(is_wanted).map(item => item.button.label()))
-}
+fn leads_home(button: Button) -> Bool { button.action == :open(home_page) }

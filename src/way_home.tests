@@ -1,11 +1,7 @@
 import ./model
 import ./samples { sketch_board, with_buttons }
 
-fn home_of(board: Board) -> Item {
-  home_item(board, board.pages.map(page => placing.ranked_items(page)))
-}
-
-fn home_words(sketches: [Str]) -> Text { home_of(sketch_board(sketches)).button.words }
+fn home_words(sketches: [Str]) -> Text { home_item(sketch_board(sketches)).button.words }
 
 // Returns the sketched board, with these words and this symbol on each button that's called "x".
 fn with_look(sketches: [Str], words: Str, symbol: Str) -> Board {
@@ -42,9 +38,19 @@ test "a copy on the home page doesn't count, since it isn't needed there" {
   expect home_words(["start>0:9 b>1 c>2", "top>0 start>0:9", "top>0 ."]) == "top"
 }
 
+test "of links whose labels read the same, a tie goes to the more used on the first page with both" {
+  sketches = ["b>1 c>2", "x>0:1 y>0:2", "x>0:2 y>0:1"]
+  sample = with_buttons(with_look(sketches, "go home", ""), button => {
+    if button.words == "y" { Button { ..button, words: "home", symbol: "go" } } else { button }
+  })
+
+  expect home_item(sample).button.symbol == "go"
+  expect model.home_button(sample).symbol == "go"
+}
+
 test "if she already has the button that would be added, it keeps its place" {
   sample = with_look(["x b>1 c>2", ". . x>0", "."], "Home page", "🏠")
-  expect home_of(sample) == placing.ranked_items(sample.pages[1])[0]
+  expect home_item(sample) == placing.ranked_items(sample.pages[1])[0]
 }
 
 test "a link that shows nothing is used only if every page has it already" {
@@ -61,20 +67,21 @@ test "a link that shows nothing is used only if every page has it already" {
   )
   blank = Button { ..added_button, words, symbol }
   top = Button { ..added_button, words: "top", symbol: "" }
-  expect home_of(with_look(["b>1 c>2", "x>0:9", "."], words, symbol)).button == added_button
-  expect home_of(with_look(["x>0:9 b>1 c>2", "x>0:9", "."], words, symbol)).button == added_button
-  expect home_of(with_look(["b>1 c>2 d>3", "x>0:9", "x>0:9", "top>0"], words, symbol)).button == top
-  expect home_of(with_look(["b>1 c>2", "x>0:9", "x>0:9"], words, symbol)).button == blank
-  expect home_of(with_look(["x>0:9"], words, symbol)).button == added_button
-  expect home_of(with_look(["x>0:9 top>0"], words, symbol)).button == added_button
-  expect home_of(with_look(["x>0:9 b>1", "top>0 ."], words, symbol)).button == top
+  expect home_item(with_look(["b>1 c>2", "x>0:9", "."], words, symbol)).button == added_button
+  expect home_item(with_look(["x>0:9 b>1 c>2", "x>0:9", "."], words, symbol)).button == added_button
+  expect home_item(with_look(["b>1 c>2 d>3", "x>0:9", "x>0:9", "top>0"], words, symbol)).button
+    == top
+  expect home_item(with_look(["b>1 c>2", "x>0:9", "x>0:9"], words, symbol)).button == blank
+  expect home_item(with_look(["x>0:9"], words, symbol)).button == added_button
+  expect home_item(with_look(["x>0:9 top>0"], words, symbol)).button == added_button
+  expect home_item(with_look(["x>0:9 b>1", "top>0 ."], words, symbol)).button == top
 }
 
 // Expects a link that only some pages have to be the home button just if it shows something.
 fn expect_chosen_if_seen(words: Str, symbol: Str) {
   link = Button { ..added_button, words, symbol }
   expected = if model.shows_something(link) { link } else { added_button }
-  expect home_of(with_look(["next>1", "x>0 next>2", "."], words, symbol)).button == expected
+  expect home_item(with_look(["next>1", "x>0 next>2", "."], words, symbol)).button == expected
 }
 
 test "every blank character is passed over, and none of their neighbors is" {
@@ -92,5 +99,5 @@ test "one character that shows is enough, among any blank ones" (c: Char) {
 
 test "a symbol with no words is enough to see" {
   sample = with_look(["b>1 c>2", "x>0", "."], "", "🏠")
-  expect home_of(sample) == placing.ranked_items(sample.pages[1])[0]
+  expect home_item(sample) == placing.ranked_items(sample.pages[1])[0]
 }
