@@ -2,6 +2,7 @@
 // and the added pages come after them.
 part proofs/refit
 
+import ./added_pages { AddedPages }
 import ./anchors
 import ./board { Board, Button, Cell, Grid, Page, has_button, home_page }
 import ./branches
@@ -18,8 +19,6 @@ import ./weights
 
 // An added page needs room for the home button, a link to the next page and one of her buttons.
 pub type NewGrid = Grid where it.size() >= 3, "must have at least 3 cells"
-
-const next_page_symbol = "⏩"
 
 // The buttons of one old page, sorted by what may happen to them.
 data Contents {
@@ -80,15 +79,14 @@ fn lay_out(board: Board, grid: NewGrid, shape: Shape) -> Board {
   }
 
   behind = if shape == :branch { weights.uses_behind(board) } else { [] }
-  var names = PageNames.of(board)
+  var added_pages = AddedPages.after(board)
   var kept = List<Page>(), added = List<Page>()
   for index, each in contents {
-    first_added = board.pages.size + added.size
     var pages = if shape == :branch and each.overflows() {
       weighed = weights.weighed_items(board.pages[index], behind[index])
-      branch_page(each, weighed, grid, positions, stand_ins, first_added, edit names)
+      branch_page(each, weighed, grid, positions, stand_ins, edit added_pages)
     } else {
-      fit_page(each, grid, positions, stand_ins, first_added, edit names)
+      fit_page(each, grid, positions, stand_ins, edit added_pages)
     }
 
     added.append(pages.split_off(1))
@@ -165,15 +163,13 @@ fn added_anchors(own_anchors: [Item], home: Item, grid: Grid) -> List<Item> {
   if 2 * (pins.size + 1) <= grid.size() { pins + [home] } else { [home] }
 }
 
-// Returns the page and then its added pages, of which the first will have the index `first_added`.
-// Each one links to the next from its last free cell.
+// Returns the page and then its added pages. Each one links to the next from its last free cell.
 fn fit_page(
   contents: Contents,
   grid: NewGrid,
   positions: Map<Button, Size>,
   stand_ins: StandIns,
-  first_added: Size,
-  edit names: PageNames,
+  edit added_pages: AddedPages,
 ) -> List<Page> {
   claim if fails refusal {
     is_overused(refusal, contents.anchors)
@@ -192,26 +188,24 @@ fn fit_page(
       return pages
     }
 
-    next_name = names.next(contents.name)
-    link = added_link(next_name, first_added + pages.size)
-    cells[free.pop() else panic("a crowded page is refused")] = link
+    next = added_pages.add(contents.name, hint: "")
+    cells[free.pop() else panic("a crowded page is refused")] = next.link
     fill(edit cells, grid, free, waiting[..free.size])
     pages.push(Page { name, grid, cells })
     waiting = waiting[free.size..]
-    name = next_name
+    name = next.name
   }
 }
 
-// Returns the page and then its added pages, level by level, of which the first will have the index
-// `first_added`. `weighed` has the old page's buttons in reading order, with their weights.
+// Returns the page and then its added pages, level by level. `weighed` has the old page's buttons
+// in reading order, with their weights.
 fn branch_page(
   contents: Contents,
   weighed: [weights.Weighed],
   grid: NewGrid,
   positions: Map<Button, Size>,
   stand_ins: StandIns,
-  first_added: Size,
-  edit names: PageNames,
+  edit added_pages: AddedPages,
 ) -> List<Page> {
   claim if fails refusal {
     is_overused(refusal, contents.anchors)
@@ -239,10 +233,9 @@ fn branch_page(
         continue
       }
 
-      hint = ": {short_labels.of(lead)}"
-      next_name = names.next(contents.name, hint)
-      cells[position] = added_link(next_name + hint, first_added + pages.size + waiting.size)
-      waiting.push_back((next_name, entries[i].behind))
+      next = added_pages.add(contents.name, hint: ": {short_labels.of(lead)}")
+      cells[position] = next.link
+      waiting.push_back((next.name, entries[i].behind))
     }
 
     pages.push(Page { name, grid, cells })
@@ -270,10 +263,6 @@ fn free_positions(cells: [Cell?], grid: Grid) -> List<Size> {
   grid.positions().filter(position => cells[position] is none)
 }
 
-fn added_link(words: Str, page: Size) -> Cell {
-  Cell { button: Button { words, symbol: next_page_symbol, action: :open(page) }, uses: 0 }
-}
-
 fn fill(edit cells: [Cell?], grid: Grid, free: [Size], items: [Item]) {
   claim if fails refusal { is_overused(refusal, items) }
 
@@ -285,38 +274,4 @@ fn fill(edit cells: [Cell?], grid: Grid, free: [Size], items: [Item]) {
 fn to_cell(item: Item) -> Cell {
   uses = u32.of(item.uses) else fail Refusal.too_many_uses(item.button.words)
   Cell { button: item.button, uses }
-}
-
-// Names the added pages "Food 2", "Food 3" and so on, and skips any name that's in use.
-type PageNames {
-  used: Set<Text>,
-  her_words: Set<Text>,  // An added link with these words would look like one of her buttons.
-  last_numbers: Map<Text, Int> = Map(),
-}
-
-fn PageNames.of(board: Board) -> PageNames {
-  var her_words = Set<Text>()
-  for page in board.pages {
-    for slot in page.cells {
-      if slot is some(cell) and words_as_link(cell.button) is some(words) { her_words.add(words) }
-    }
-  }
-
-  PageNames { used: Set.of(board.pages.map(page => page.name)), her_words }
-}
-
-fn words_as_link(button: Button) -> Text? {
-  start = if button.symbol.is_empty() { button.words[..] } else { button.symbol[..] }
-  if not start.starts_with(next_page_symbol) { return none }
-  copy try button.label().strip_prefix("{next_page_symbol} ")
-}
-
-// `hint` is what follows the name in the words of the page's link.
-fn PageNames.next(edit self, base: Str, hint: Str = "") -> Text {
-  edit number = @last_numbers.get_or_insert(base, 1)
-  loop {
-    number += 1
-    name = "{base} {number}"
-    if not @her_words.has("{name}{hint}") and @used.add(name) { return name }
-  }
 }
