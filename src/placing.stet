@@ -76,6 +76,13 @@ pub fn item_at(grid: Grid, position: Size, cell: Cell) -> Item {
   Item { button: cell.button, uses: cell.uses, place: center(grid, position) }
 }
 
+// A refit refuses a button with more uses than this before it builds any page.
+pub fn Item.cell(self) -> Cell {
+  require @uses <= u32.max_value()
+
+  Cell { button: @button, uses: u32(@uses) }
+}
+
 // Makes one item of each button's copies.
 pub fn merged(items: [Item]) -> List<Item> {
   claim result.all_distinct(item => item.button)
