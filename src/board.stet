@@ -44,6 +44,10 @@ pub fn Grid.size(self) -> Size { @rows * @columns }
 
 pub fn Grid.positions(self) -> List<Size> { List.filled_by(@size(), position => position) }
 
+pub fn Page.free_positions(self) -> List<Size> {
+  @grid.positions().filter(position => @cells[position] is none)
+}
+
 pub fn Button.label(self) -> Text {
   if @symbol.is_empty() { @words } else { "{@symbol} {@words}" }
 }

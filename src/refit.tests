@@ -1,4 +1,4 @@
-import ./board { home_page }
+import ./board { Button, Cell, home_page }
 import ./model { Habit, Seat, buttons_of, cells_of, habit_of, pin_of, positions_of, uses_of }
 import ./random_boards { Kind, blank_case, homeward_case, many_pins_case, random_case }
 import ./samples { sketch_board, sketches_of, with_buttons }

@@ -1,5 +1,5 @@
 // Why a clash among the anchors is a true reason to refuse.
-part of refit
+part of frame
 
 spec fn are_anchors_of(items: [Item], contents: Contents) -> Bool {
   every item in items {
