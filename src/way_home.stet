@@ -13,8 +13,8 @@ const braille_blank = '\u{2800}'
 // `pages_away` counts the pages that have it, apart from home itself.
 data LinkHome { item: Item, pages_away: Int }
 
-// The labels of her buttons that don't lead home.
-data OtherLabels { of_phrases: Set<Text>, of_links: Set<Text> }
+// The labels that a link to home shares with her phrases, and with links to other pages.
+data SharedLabels { with_phrases: Set<Text>, with_links: Set<Text> }
 
 // She can get to some page besides home, and go home from it by this button.
 spec fn is_known_way_home(board: Board, button: Button) -> Bool {
@@ -32,7 +32,7 @@ pub fn home_item(board: Board) -> Item {
 
   links = links_home(board)
   known = known_ways_home(board)
-  labels = other_labels(board)
+  labels = shared_labels(board, among: Set.of(links.map((button, _) => button.label())))
 
   // She may never have gone home by a link that's only on the home page, or is out of reach.
   candidates = links.keys().filter(button => {
@@ -52,15 +52,15 @@ pub fn home_item(board: Board) -> Item {
 }
 
 // `is_everywhere` says that every page besides home already has the link with this label.
-fn would_confuse(label: Text, labels: OtherLabels, is_everywhere: Bool) -> Bool {
+fn would_confuse(label: Text, labels: SharedLabels, is_everywhere: Bool) -> Bool {
   // A label such as "Back" may open another page elsewhere.
-  if labels.of_links.has(label) { return true }
+  if labels.with_links.has(label) { return true }
 
   // She's used to a link that every page has, however it looks.
   if is_everywhere { return false }
 
   // On a page that's given the link, she wouldn't see it, or would take it for her phrase.
-  is_blank(label) or labels.of_phrases.has(label)
+  is_blank(label) or labels.with_phrases.has(label)
 }
 
 fn links_home(board: Board) -> Map<Button, LinkHome> {
@@ -104,15 +104,18 @@ fn known_ways_home(board: Board) -> Set<Button> {
   known
 }
 
-fn other_labels(board: Board) -> OtherLabels {
-  var labels = OtherLabels { of_phrases: Set(), of_links: Set() }
+// `among` has the labels of her links to home. It would be slow to keep all of a large board's.
+fn shared_labels(board: Board, among: Set<Text>) -> SharedLabels {
+  var labels = SharedLabels { with_phrases: Set(), with_links: Set() }
   for page in board.pages {
     for slot in page.cells {
       cell = slot else continue
+      label = cell.button.label()
+      if leads_home(cell.button) or not among.has(label) { continue }
       if cell.button.action is :say {
-        labels.of_phrases.add(cell.button.label())
-      } else if not leads_home(cell.button) {
-        labels.of_links.add(cell.button.label())
+        labels.with_phrases.add(label)
+      } else {
+        labels.with_links.add(label)
       }
     }
   }
