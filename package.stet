@@ -6,4 +6,4 @@ limits src/main.stet
   may read anything
   // This covers NEW's own hidden files, and nothing else beside it.
   may edit $2
-  only src/hidden_files may use system.any_path, file_details.resolve_link
+  only src/disk/hidden_files may use system.any_path, file_details.resolve_link

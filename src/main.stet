@@ -1,13 +1,14 @@
-// The talkboard command. Only this module prints, and only it and hidden_files use files.
+// The talkboard command. Only this module prints, and only it and src/disk use files.
 import cli
 import io
 import system
 import ./board { Board }
 import ./board_file
-import ./description
+import ./disk/loading { Loaded, Source }
 import ./drawing
+import ./failures { Failure }
 import ./families { Shape }
-import ./hidden_files
+import ./disk/hidden_files
 import ./promises
 import ./refit { NewGrid }
 import ./refusals { Refusal }
@@ -49,31 +50,6 @@ data RefitOptions {
 
 Options is cli.Cli { command as "COMMAND" }
 RefitOptions is cli.Cli { grid as "--grid ROWSxCOLUMNS" }
-
-// The ways that a run can fail. Each one holds the message for the user.
-type Failure = refused(Text) | bad_input(Text) | write_failed(Text)
-
-// Where a board came from, which may be a pipe, and the bytes that were read there.
-data Source { path: Path, bytes: List<u8> }
-
-fn read_file(path: Path) -> List<u8> {
-  io.read(path) catch e { fail Failure.bad_input("{e}") }
-}
-
-fn load_board(path: Path) -> (Board, Source) {
-  claim if succeeds {
-    result.1.path == path and any io.read(from, _) returned file {
-      from == path and board_file.decode(file) == result.0 and file == result.1.bytes
-    }
-  }
-
-  bytes = read_file(path)
-  board = board_file.decode(bytes) catch board_file.FileError(e) {
-    fail Failure.bad_input("{path}: {e.message}")
-  }
-
-  (board, Source { path, bytes })
-}
 
 // A pipe doesn't say which file its bytes are from, so any file that holds just those may be hers.
 fn is_old_board(path: Path, source: Source) -> Bool {
@@ -153,9 +129,9 @@ fn print(text: Str) {
 // It isn't the file that the old board was read from. Unless that's an ordinary file, nor does it
 // hold the bytes that were read.
 spec fn is_seen_not_to_be_old(path: Path) -> Bool {
-  any load_board(from) returned loaded {
+  any loading.load_board(from) returned loaded {
     last io.is_same_file(from, path) returned false
-      and (is_seen_as_file(from) or is_seen_to_differ(path, loaded.1.bytes))
+      and (is_seen_as_file(from) or is_seen_to_differ(path, loaded.source.bytes))
   }
 }
 
@@ -170,7 +146,8 @@ spec fn is_seen_to_differ(path: Path, bytes: [u8]) -> Bool {
 
 fn refit_file(path: Path, new: Path, grid: NewGrid, shape: Shape, may_replace: Bool) {
   claim before save_board(_, saved, _, _) {
-    last load_board returned loaded and promises.keeps_promises(loaded.0, saved, grid, shape)
+    last loading.load_board returned loaded
+      and promises.keeps_promises(loaded.board, saved, grid, shape)
   }
 
   // Her old board is never the file that's replaced, or a leftover that's removed.
@@ -184,16 +161,17 @@ fn refit_file(path: Path, new: Path, grid: NewGrid, shape: Shape, may_replace: B
   // All that she's shown is the comparison of the board in the old file with the one in the new.
   claim save_board.calls.size <= 1
   claim if succeeds {
-    any load_board(from) returned loaded {
+    any loading.load_board(from) returned loaded {
       any save_board(to, saved, _, _) returned _ {
         from == path
           and to == new
-          and io.printed() == report.compare(loaded.0, saved, with_routes: shape == :branch).bytes
+          and io.printed()
+            == report.compare(loaded.board, saved, with_routes: shape == :branch).bytes
       }
     }
   }
 
-  (was, source) = load_board(path)
+  Loaded { board: was, source } = loading.load_board(path)
   now = refit.fit_board(was, grid, shape) catch refusal {
     fail Failure.refused(explain(refusal, grid))
   }
@@ -215,12 +193,8 @@ fn explain(refusal: Refusal, grid: NewGrid) -> Text {
 }
 
 fn pack(path: Path, new: Path) {
-  bytes = read_file(path)
-  board = description.to_board(bytes) catch description.InvalidDescription(e) {
-    fail Failure.bad_input("{path}: {e.message}")
-  }
-
-  save_board(new, board, Source { path, bytes }, may_replace: false)
+  loaded = loading.load_description(path)
+  save_board(new, loaded.board, loaded.source, may_replace: false)
 }
 
 fn run(command: Command) {
@@ -229,7 +203,7 @@ fn run(command: Command) {
       shape: Shape = if options.branch { :branch } else { :chain }
       refit_file(file.path(), new.path(), options.grid, shape, may_replace: options.replace)
     }
-    :show(file) => print(drawing.draw(load_board(file.path()).0))
+    :show(file) => print(drawing.draw(loading.load_board(file.path()).board))
     :pack(source, new) => pack(source.path(), new.path())
   }
 }

@@ -2,6 +2,7 @@
 import file_details
 import io
 import server/scenarios { CommandResult, check_all_or_nothing, read_file_bytes, run_command }
+import ./description
 import ./samples { sketch_board }
 
 const maya: [u8] = embed "../examples/maya.json"
