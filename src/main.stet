@@ -1,10 +1,10 @@
-// The talkboard command. Only this module prints, and only it and src/disk use files.
+// The talkboard command. Only this module prints, and only src/disk uses files.
 import cli
 import io
 import system
-import ./board { Board }
-import ./board_file
-import ./disk/loading { Loaded, Source }
+import ./disk/loading { Loaded }
+import ./disk/saving { save_board }
+import ./disk/sparing { is_seen_not_to_be_old }
 import ./drawing
 import ./failures { Failure }
 import ./families { Shape }
@@ -51,97 +51,12 @@ data RefitOptions {
 Options is cli.Cli { command as "COMMAND" }
 RefitOptions is cli.Cli { grid as "--grid ROWSxCOLUMNS" }
 
-// A pipe doesn't say which file its bytes are from, so any file that holds just those may be hers.
-fn is_old_board(path: Path, source: Source) -> Bool {
-  if io.is_same_file(source.path, path) { return true }
-  if io.stat(source.path)?.kind == :file { return false }
-  io.stat(path)?.size == source.bytes.size and io.read(path) == source.bytes
-}
-
-// A save writes straight into such a name, even if it leads to a file, as /dev/stdout may.
-fn is_device_name(name: Str) -> Bool {
-  (name.starts_with("/dev/") and not name.starts_with("/dev/shm/")) or name.starts_with("/sys/")
-}
-
-fn replace_file(path: Path, file: [u8], source: Source) {
-  kind = io.stat(path)?.kind else :file  // A name that leads nowhere is given a file.
-  if kind == :folder { fail io.error(path, :is_folder) }
-  if kind != :file or is_device_name(path.display()) { fail io.error(path, :not_file) }
-  if is_old_board(path, source) {
-    fail Failure.write_failed("\"{path}\": it's the old board, which is never replaced")
-  }
-
-  // `io.save` would keep the mode of the file that's there, which may let others read it.
-  io.save_private(path, file)
-}
-
-// It spares the file that the board came from, at `source`.
-fn save_board(path: Path, board: Board, source: Source, may_replace: Bool) {
-  claim before io.save_new(to, file, _) { to == path and board_file.decode(file) == board }
-  claim before io.save_private(to, file) { to == path and board_file.decode(file) == board }
-  claim if succeeds { io.save_new returned _ or io.save_private returned _ }
-
-  // It removes only the hidden files of this name, and only once it has saved.
-  claim before hidden_files.remove_if_abandoned(hidden) {
-    (io.save_new returned _ or io.save_private returned _)
-      and any hidden_files.find(of) returned found { of == path and found.has(hidden) }
-  }
-
-  file = board_file.encode(board)
-  {
-    refuse_if_hidden_file(path, source)
-    if may_replace { replace_file(path, file, source) } else { io.save_new(path, file) }
-  } catch io.Error(e) {
-    fail Failure.write_failed("{e}")
-  }
-
-  for hidden in hidden_files.find(path) {
-    {
-      if not is_old_board(hidden, source) { hidden_files.remove_if_abandoned(hidden) }
-    } catch io.Error(_) {}  // The board is saved, even if a leftover has to stay.
-  }
-}
-
-// The save itself may remove a hidden file of its name, so none of those can be the old board.
-fn refuse_if_hidden_file(path: Path, source: Source) {
-  for hidden in hidden_files.find(path) {
-    // The save can't remove one that has gone meanwhile, or that this user can't open.
-    is_input = is_old_board(hidden, source) catch io.Error { reason: :missing | :denied, .. } {
-      false
-    }
-
-    if is_input {
-      fail Failure.write_failed(
-        "\"{path}\": its hidden file \"{hidden}\" is the old board, which a save would remove. Choose another name."
-      )
-    }
-  }
-}
-
 fn print(text: Str) {
   claim if succeeds { io.printed() == text.bytes }
 
   io.with_stdout(add => add(text)) catch e {
     fail Failure.write_failed("the output is incomplete: {e}")
   }
-}
-
-// It isn't the file that the old board was read from. Unless that's an ordinary file, nor does it
-// hold the bytes that were read.
-spec fn is_seen_not_to_be_old(path: Path) -> Bool {
-  any loading.load_board(from) returned loaded {
-    last io.is_same_file(from, path) returned false
-      and (is_seen_as_file(from) or is_seen_to_differ(path, loaded.source.bytes))
-  }
-}
-
-spec fn is_seen_as_file(path: Path) -> Bool {
-  any io.stat(at) returned found { at == path and found?.kind == :file }
-}
-
-spec fn is_seen_to_differ(path: Path, bytes: [u8]) -> Bool {
-  (any io.stat(at) returned found { at == path and found?.size != bytes.size })
-    or any io.read(at, _) returned found { at == path and found != bytes }
 }
 
 fn refit_file(path: Path, new: Path, grid: NewGrid, shape: Shape, may_replace: Bool) {

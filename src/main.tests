@@ -2,6 +2,8 @@
 import file_details
 import io
 import server/scenarios { CommandResult, check_all_or_nothing, read_file_bytes, run_command }
+import ./board { Board }
+import ./board_file
 import ./description
 import ./samples { sketch_board }
 
