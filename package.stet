@@ -6,4 +6,8 @@ limits src/main.stet
   may read anything
   // This covers NEW's own hidden files, and nothing else beside it.
   may edit $2
+  // Files are used in one folder, and of the other modules only main can call it.
+  only src/disk/ may use files.read
+  only src/disk/saving, src/disk/hidden_files may use files except files.read
+  only src/main, src/disk/ may use src/disk/
   only src/disk/hidden_files may use system.any_path, file_details.resolve_link

@@ -2,13 +2,13 @@
 import cli
 import io
 import system
+import ./disk/hidden_files
 import ./disk/loading { Loaded }
 import ./disk/saving { save_board }
 import ./disk/sparing { is_seen_not_to_be_old }
 import ./drawing
 import ./failures { Failure }
 import ./families { Shape }
-import ./disk/hidden_files
 import ./promises
 import ./refit { NewGrid }
 import ./refusals { Refusal }
