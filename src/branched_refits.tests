@@ -1,39 +1,11 @@
 // Compares refits that branch with the model, on random boards.
 import ./board { Action, Board, Button, Cell, Page }
-import ./model { Habit, Seat, buttons_of, cells_of, habit_of, uses_of }
+import ./model { Habit, buttons_of, cells_of, habit_of, only, seats_among, uses_of }
 import ./random_boards { Kind, blank_case, random_case }
+import ./random_refits { opened_by, pages_by_level, random_refit }
 import ./refit { fit_board }
 import ./report
 import ./samples { with_buttons }
-
-// Returns a random board and its refit, unless that's refused.
-fn random_refit(seed: u64, kind: Kind) -> (Board, Board)? {
-  (was, grid) = random_case(seed, kind)
-  now = fit_board(was, grid, :branch) catch _ { return none }
-  (was, now)
-}
-
-// Returns the added pages that this one opens.
-fn opened_by(page: Page, was: Board) -> List<Size> {
-  cells_of(page).filter_map(cell => {
-    if cell.button.action is :open(to) and to >= was.pages.size { some(to) } else { none }
-  })
-}
-
-// Returns the indexes of the pages on each level, from the old page down, in the file's order.
-fn pages_by_level(was: Board, now: Board, index: Size) -> List<List<Size>> {
-  var levels = List<List<Size>>(), next: List<Size> = [index]
-  while not next.is_empty() {
-    levels.push(next)
-    next = next.flat_map(at => opened_by(now.pages[at], was)).sorted()
-  }
-
-  levels
-}
-
-fn only(page: Page, buttons: [Button]) -> List<Cell?> {
-  page.cells.map(slot => if slot is some(cell) and buttons.has(cell.button) { slot } else { none })
-}
 
 test "refusals, anchors and the pages that fit are the same as for chains" (seed: u64, kind: Kind) {
   (was, grid) = if each(true, false) { random_case(seed, kind) } else { blank_case(seed, kind) }
@@ -61,7 +33,7 @@ test "one link opens each added page, and they're saved and named level by level
   seed: u64,
   kind: Kind,
 ) {
-  (was, now) = random_refit(seed, kind) else return
+  (was, now) = random_refit(seed, kind, :branch) else return
   var next = was.pages.size, names = was.pages.map(page => page.name)
   for index, page in was.pages {
     for at in pages_by_level(was, now, index)[1..].flat_map(pages => pages) {
@@ -127,13 +99,10 @@ fn expect_branches(was: Board, now: Board, index: Size, needs: model.Needs) {
 fn expect_page(page: Page, anchors: [Button], expected: [Expected]) {
   cells = cells_of(page).filter(cell => not anchors.has(cell.button))
   expect cells.size == expected.size and expected.all(each => cells.has(each.cell))
-
-  var seats = List<Seat>()
-  for position, slot in page.cells {
-    if slot is some(cell) and anchors.has(cell.button) { continue }
-    seats.push(Seat { position, habit: expected.first_where(each => slot == each.cell)?.habit })
-  }
-
+  seats = seats_among(
+    page.cells,
+    button => expected.first_where(each => each.cell.button == button)?.habit,
+  )
   expect model.is_nearest(seats, page.grid)
 }
 
@@ -141,7 +110,7 @@ test "each branched page has the model's levels, pages, links and nearness" (
   seed: u64,
   kind: Kind,
 ) {
-  (was, now) = random_refit(seed, kind) else return
+  (was, now) = random_refit(seed, kind, :branch) else return
   for index, needs in model.needs_of(was, now.pages[0].grid) {
     if not needs.added_anchors.is_empty() { expect_branches(was, now, index, needs) }
   }
@@ -150,7 +119,7 @@ test "each branched page has the model's levels, pages, links and nearness" (
 test "the random boards often branch widely and deeply" {
   var wide = 0, deep = 0
   for seed in 0..200 {
-    (was, now) = random_refit(u64(seed), :roomy) else continue
+    (was, now) = random_refit(u64(seed), :roomy, :branch) else continue
     for index in 0..was.pages.size {
       levels = pages_by_level(was, now, index)
       wide += Int(levels.any(pages => pages.size > 2))
@@ -177,7 +146,7 @@ fn pressed(board: Board, route: [Str]) -> Button {
 }
 
 test "pressing a route in the report says its phrase, in the presses that it shows" (seed: u64) {
-  (was, now) = random_refit(seed, :roomy) else return
+  (was, now) = random_refit(seed, :roomy, :branch) else return
   (table, _) = report.compare(was, now, with_routes: true).cut_text("\n\n")
   for line in table.lines()[1..] {
     // A phrase on these boards is a symbol and one word.
@@ -209,10 +178,4 @@ test "however long its lead's symbol is, an added link shows the lead's words" (
       })
     }
   }
-}
-
-test "a second refit to the same grid changes nothing" (seed: u64, kind: Kind) {
-  (was, now) = random_refit(seed, kind) else return
-  if model.uncovers_home_button(was, now) { return }
-  expect fit_board(now, now.pages[0].grid, each(:chain, :branch)) == now
 }

@@ -9,6 +9,11 @@ pub fn buttons_of(page: Page) -> List<Button> {
   Set.of(cells_of(page).map(cell => cell.button)).keys()
 }
 
+// Returns the page's cells, with any that has none of these buttons emptied.
+pub fn only(page: Page, buttons: [Button]) -> List<Cell?> {
+  page.cells.map(slot => if slot is some(cell) and buttons.has(cell.button) { slot } else { none })
+}
+
 pub fn uses_of(cells: [Cell], button: Button) -> Int {
   cells.filter(cell => cell.button == button).sum(cell => Int(cell.uses))
 }
@@ -291,6 +296,20 @@ pub fn habit_of(pages: [Page], button: Button) -> Habit? {
 
 // A cell of a new page, with the habit for its button unless it's empty.
 pub data Seat { position: Int, habit: Habit? }
+
+// Returns a seat for each cell that's empty, or whose button has a habit.
+pub fn seats_among(cells: [Cell?], habit_for: fn(Button) -> Habit?) -> List<Seat> {
+  var seats = List<Seat>()
+  for position, slot in cells {
+    if slot is not some(cell) {
+      seats.push(Seat { position, habit: none })
+    } else if habit_for(cell.button) is some(habit) {
+      seats.push(Seat { position, habit })
+    }
+  }
+
+  seats
+}
 
 // Returns true if no exchange among the seats, of any length, moves the buttons less in all.
 pub fn is_nearest(seats: [Seat], grid: Grid) -> Bool {

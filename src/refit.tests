@@ -1,6 +1,9 @@
 import ./board { Button, Cell, home_page }
-import ./model { Habit, Seat, buttons_of, cells_of, habit_of, pin_of, positions_of, uses_of }
+import ./model {
+  Habit, Seat, buttons_of, cells_of, habit_of, only, pin_of, positions_of, seats_among, uses_of,
+}
 import ./random_boards { Kind, blank_case, homeward_case, many_pins_case, random_case }
+import ./random_refits { family_of, random_refit, refusal_of }
 import ./samples { sketch_board, sketches_of, with_buttons }
 
 const two_by_two = Grid { rows: 2, columns: 2 }
@@ -270,43 +273,16 @@ test "a link may weigh more than a file can count, and a refusal names the same 
   expect branched(sketches.map(each => each[..]), one_by_three) fails :too_many_uses("c")
 }
 
-// ## Random boards
-// `fit_board` checks its own promises, so these tests look at what that check leaves out.
-
-// Refits the board, and expects a refusal exactly when the model has a reason for one.
-fn refusal_of(was: Board, grid: Grid) -> Refusal? {
-  needs = model.needs_of(was, grid)
-  if needs.find_where(each => each.fewest_cells() > grid.size()) is some(index) {
-    crowded = Refusal.crowded(was.pages[index].name, needs[index].fewest_cells())
-    expect fit_board(was, grid, :chain) fails refusal and refusal == crowded
-    return crowded
-  }
-
-  if not model.can_anchor(was, grid) {
-    expect fit_board(was, grid, :chain) fails :pins_clash
-    return :pins_clash
-  }
-
-  overused = model.overused_words(was)
-  if overused.first() is some(first) {
-    expect fit_board(was, grid, :chain) fails :too_many_uses(words) and overused.has(words)
-    return :too_many_uses(first)
-  }
-
-  expect fit_board(was, grid, :chain) succeeds
-  none
-}
-
 test "a refit is refused only if it has to be, and for the right reason" (seed: u64, kind: Kind) {
   (was, grid) = random_case(seed, kind)
-  _ = refusal_of(was, grid)
+  _ = refusal_of(was, grid, :chain)
 }
 
 test "the tangled boards reach every refusal, and often fit with more pins than cells" {
   var refusals = List<Refusal>(), tight_fits = 0
   for seed in 0..1000 {
     (was, grid) = random_case(u64(seed), :tangled)
-    if refusal_of(was, grid) is some(refusal) {
+    if refusal_of(was, grid, :chain) is some(refusal) {
       refusals.push(refusal)
     } else if was.pins.size > grid.size() {
       tight_fits += 1
@@ -324,37 +300,14 @@ test "pins that can be placed one at a time are never refused, however many ther
   expect fit_board(was, grid, :chain) succeeds
 }
 
-// Returns a random board and a refit of it, unless that's refused.
-fn random_refit(seed: u64, kind: Kind) -> (Board, Board)? {
-  (was, grid) = random_case(seed, kind)
-  now = fit_board(was, grid, :chain) catch _ {
-    expect refusal_of(was, grid) is not none
-    return none
-  }
-
-  (was, now)
-}
-
-// Returns the refitted page, and then each page that was added for it.
-fn chain(was: Board, now: Board, index: Size) -> List<Page> {
-  var pages: List<Page> = [now.pages[index]]
-  for cell in cells_of(now.pages[index]) {
-    if cell.button.action is :open(next) and next >= was.pages.size {
-      pages.append(chain(was, now, next))
-    }
-  }
-
-  pages
-}
-
 test "every button stays with its page and keeps its count, and no phrase is invented" (
   seed: u64,
   kind: Kind,
 ) {
-  (was, now) = random_refit(seed, kind) else return
+  (was, now) = random_refit(seed, kind, :chain) else return
   for index, page in was.pages {
     before = cells_of(page)
-    after = chain(was, now, index).flat_map(cells_of)
+    after = family_of(was, now, index).flat_map(cells_of)
     for cell in before {
       expect after.any(other => other.button == cell.button)
       expect uses_of(after, cell.button) == uses_of(before, cell.button)
@@ -373,9 +326,9 @@ test "no phrase is farther than one that she uses less, or moves while there's r
   seed: u64,
   kind: Kind,
 ) {
-  (was, now) = random_refit(seed, kind) else return
+  (was, now) = random_refit(seed, kind, :chain) else return
   for index in 0..was.pages.size {
-    pages = chain(was, now, index).map(cells_of)
+    pages = family_of(was, now, index).map(cells_of)
     phrases = pages.map(
       cells => cells.filter(cell => cell.button.action is :say and not was.pins.has(cell.button))
     )
@@ -388,9 +341,13 @@ test "no phrase is farther than one that she uses less, or moves while there's r
   }
 }
 
-test "a second refit to the same grid changes nothing" (seed: u64, kind: Kind) {
-  (was, now) = random_refit(seed, kind) else return
-  expect model.uncovers_home_button(was, now) or fit_board(now, now.pages[0].grid, :chain) == now
+test "a second refit to the same grid changes nothing, unless it chooses a passed-over link" (
+  seed: u64,
+  kind: Kind,
+) {
+  (was, now) = random_refit(seed, kind, each(:chain, :branch)) else return
+  if model.uncovers_home_button(was, now) { return }
+  expect fit_board(now, now.pages[0].grid, each(:chain, :branch)) == now
 }
 
 test "a passed-over link that moved to an added page may be the home button of a second refit" {
@@ -405,7 +362,7 @@ test "a passed-over link that moved to an added page may be the home button of a
 }
 
 test "her home button has one position, and is on every page but home" (seed: u64, kind: Kind) {
-  (was, now) = random_refit(seed, kind) else return
+  (was, now) = random_refit(seed, kind, :chain) else return
   home = model.home_button(was)
   expect Set.of(now.pages.flat_map(page => positions_of(page, home))).size <= 1
   expect now.pages[1..].all(page => positions_of(page, home).size == 1)
@@ -414,7 +371,7 @@ test "her home button has one position, and is on every page but home" (seed: u6
 test "pinned links that look alike are in one place on every page, unless a page has two" (
   seed: u64,
 ) {
-  (was, now) = random_refit(seed, :linked) else return
+  (was, now) = random_refit(seed, :linked, :chain) else return
   links = Set.of(was.pins.filter(pin => pin.action is :open(_))).keys()
   for _, alike in links.group_by(link => (link.words, link.symbol)) {
     places = now.pages.map(page => alike.flat_map(link => positions_of(page, link)))
@@ -430,7 +387,7 @@ test "the linked boards often join pins, keep them separate, and clash" {
     pins = Set.of(links.map(link => pin_of(was, link)))
     joined += Int(pins.size < links.size)
     separate += Int(pins.size > Set.of(links.map(link => (link.words, link.symbol))).size)
-    clashes += Int(refusal_of(was, grid) == :pins_clash)
+    clashes += Int(refusal_of(was, grid, :chain) == :pins_clash)
   }
 
   expect joined >= 100 and separate >= 50 and clashes >= 10
@@ -441,7 +398,7 @@ test "if she can go home by a button that's on every page, no page is given anot
   kind: Kind,
 ) {
   (was, grid) = homeward_case(seed, kind)
-  if refusal_of(was, grid) is not none { return }
+  if refusal_of(was, grid, :chain) is not none { return }
   now = fit_board(was, grid, :chain)
   can_leave_home =
     buttons_of(was.pages[home_page]).any(button => button.action is :open(to) and to != home_page)
@@ -472,7 +429,7 @@ test "every page has a way home that she can see, unless hers is blank on every 
   kind: Kind,
 ) {
   (was, grid) = blank_case(seed, kind)
-  if refusal_of(was, grid) is not none { return }
+  if refusal_of(was, grid, :chain) is not none { return }
   for page in fit_board(was, grid, :chain).pages[1..] {
     expect buttons_of(page).any(button => {
       is_known = model.can_go_home_by(was, button)
@@ -486,12 +443,12 @@ test "each page has its anchors, and as many of the most used buttons as fit" (
   seed: u64,
   kind: Kind,
 ) {
-  (was, now) = random_refit(seed, kind) else return
+  (was, now) = random_refit(seed, kind, :chain) else return
   grid = now.pages[0].grid
   for index, needs in model.needs_of(was, grid) {
     cells = cells_of(was.pages[index])
     var waiting = needs.loose.sorted_by(button => -uses_of(cells, button))
-    pages = chain(was, now, index)
+    pages = family_of(was, now, index)
     for step, page in pages {
       var expected = if step == 0 { copy needs.anchors } else { copy needs.added_anchors }
 
@@ -520,26 +477,19 @@ test "each page has its anchors, and as many of the most used buttons as fit" (
   }
 }
 
-// ## Nearness on random boards
-
 // Returns the cells of a new page that are empty, or have one of the old page's loose buttons.
 fn loose_seats(page: Page, old_page: Page, loose: [Button]) -> List<Seat> {
-  var seats = List<Seat>()
-  for position, slot in page.cells {
-    if slot is not some(cell) {
-      seats.push(Seat { position, habit: none })
-    } else if loose.has(cell.button) {
-      seats.push(Seat { position, habit: habit_of([old_page], cell.button) })
-    }
-  }
-
-  seats
+  seats_among(page.cells, button => if loose.has(button) {
+    habit_of([old_page], button)
+  } else {
+    none
+  })
 }
 
 test "no other arrangement of a page's loose buttons moves them less" (seed: u64, kind: Kind) {
-  (was, now) = random_refit(seed, kind) else return
+  (was, now) = random_refit(seed, kind, :chain) else return
   for index, needs in model.needs_of(was, now.pages[0].grid) {
-    for page in chain(was, now, index) {
+    for page in family_of(was, now, index) {
       expect model.is_nearest(loose_seats(page, was.pages[index], needs.loose), page.grid)
     }
   }
@@ -550,10 +500,10 @@ test "no button gives up a nearer cell to an empty one, or to a less used button
   seed: u64,
   kind: Kind,
 ) {
-  (was, now) = random_refit(seed, kind) else return
+  (was, now) = random_refit(seed, kind, :chain) else return
   grid = now.pages[0].grid
   for index, needs in model.needs_of(was, grid) {
-    for page in chain(was, now, index) {
+    for page in family_of(was, now, index) {
       seats = loose_seats(page, was.pages[index], needs.loose)
       for seat in seats {
         habit = seat.habit else continue
@@ -594,7 +544,7 @@ test "an anchor is kept from a nearer cell only by another anchor on its pages" 
   seed: u64,
   kind: Kind,
 ) {
-  (before, after) = random_refit(seed, kind) else return
+  (before, after) = random_refit(seed, kind, :chain) else return
   (was, now, anchors) = anchored(before, after)
   grid = now.pages[0].grid
   for anchor in anchors {
@@ -643,7 +593,7 @@ test "an anchor is kept from a nearer cell only if those in its way would lose a
   seed: u64,
   kind: Kind,
 ) {
-  (was, now) = random_refit(seed, kind) else return
+  (was, now) = random_refit(seed, kind, :chain) else return
   expect_no_better_move(was, now)
 }
 
@@ -658,20 +608,10 @@ test "if the anchors all meet on a page, no other arrangement moves them less" (
   seed: u64,
   kind: Kind,
 ) {
-  (before, after) = random_refit(seed, kind) else return
+  (before, after) = random_refit(seed, kind, :chain) else return
   (was, now, anchors) = anchored(before, after)
   page =
     now.pages.first_where(each => anchors.all(anchor => buttons_of(each).has(anchor))) else return
-  var seats = List<Seat>()
-  for position, slot in page.cells {
-    habit = if slot is some(cell) and anchors.has(cell.button) {
-      some(anchor_habit(was, cell.button))
-    } else {
-      none
-    }
-
-    seats.push(Seat { position, habit })
-  }
-
+  seats = seats_among(only(page, anchors), anchor => some(anchor_habit(was, anchor)))
   expect model.is_nearest(seats, page.grid)
 }
