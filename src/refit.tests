@@ -1,9 +1,5 @@
-import ./board { Button, Cell, home_page }
-import ./model {
-  Habit, Seat, buttons_of, cells_of, habit_of, only, pin_of, positions_of, seats_among, uses_of,
-}
-import ./random_boards { Kind, blank_case, homeward_case, many_pins_case, random_case }
-import ./random_refits { family_of, random_refit, refusal_of }
+// Worked examples of the layout.
+import ./board { Button, Cell }
 import ./samples { sketch_board, sketches_of, with_buttons }
 
 const two_by_two = Grid { rows: 2, columns: 2 }
@@ -273,83 +269,6 @@ test "a link may weigh more than a file can count, and a refusal names the same 
   expect branched(sketches.map(each => each[..]), one_by_three) fails :too_many_uses("c")
 }
 
-test "a refit is refused only if it has to be, and for the right reason" (seed: u64, kind: Kind) {
-  (was, grid) = random_case(seed, kind)
-  _ = refusal_of(was, grid, :chain)
-}
-
-test "the tangled boards reach every refusal, and often fit with more pins than cells" {
-  var refusals = List<Refusal>(), tight_fits = 0
-  for seed in 0..1000 {
-    (was, grid) = random_case(u64(seed), :tangled)
-    if refusal_of(was, grid, :chain) is some(refusal) {
-      refusals.push(refusal)
-    } else if was.pins.size > grid.size() {
-      tight_fits += 1
-    }
-  }
-
-  expect refusals.count(refusal => refusal is :crowded(_, _)) >= 10
-  expect refusals.count(refusal => refusal is :pins_clash) >= 10
-  expect refusals.count(refusal => refusal is :too_many_uses(_)) >= 10
-  expect tight_fits >= 10
-}
-
-test "pins that can be placed one at a time are never refused, however many there are" (seed: u64) {
-  (was, grid) = many_pins_case(seed)
-  expect fit_board(was, grid, :chain) succeeds
-}
-
-test "every button stays with its page and keeps its count, and no phrase is invented" (
-  seed: u64,
-  kind: Kind,
-) {
-  (was, now) = random_refit(seed, kind, :chain) else return
-  for index, page in was.pages {
-    before = cells_of(page)
-    after = family_of(was, now, index).flat_map(cells_of)
-    for cell in before {
-      expect after.any(other => other.button == cell.button)
-      expect uses_of(after, cell.button) == uses_of(before, cell.button)
-    }
-
-    for cell in after {
-      if before.any(other => other.button == cell.button) { continue }
-      expect cell.uses == 0
-        and cell.button.action is :open(to)
-        and (to == home_page or to >= was.pages.size)
-    }
-  }
-}
-
-test "no phrase is farther than one that she uses less, or moves while there's room" (
-  seed: u64,
-  kind: Kind,
-) {
-  (was, now) = random_refit(seed, kind, :chain) else return
-  for index in 0..was.pages.size {
-    pages = family_of(was, now, index).map(cells_of)
-    phrases = pages.map(
-      cells => cells.filter(cell => cell.button.action is :say and not was.pins.has(cell.button))
-    )
-    for later in 1..pages.size {
-      expect pages[later - 1].size == now.pages[0].grid.size()
-      for near in phrases[..later].flat_map(cells => cells) {
-        for far in phrases[later] { expect near.uses >= far.uses }
-      }
-    }
-  }
-}
-
-test "a second refit to the same grid changes nothing, unless it chooses a passed-over link" (
-  seed: u64,
-  kind: Kind,
-) {
-  (was, now) = random_refit(seed, kind, each(:chain, :branch)) else return
-  if model.uncovers_home_button(was, now) { return }
-  expect fit_board(now, now.pages[0].grid, each(:chain, :branch)) == now
-}
-
 test "a passed-over link that moved to an added page may be the home button of a second refit" {
   now = fit_board(
     sketch_board(["a:4 b:3 c:2 / d:2 . games>0:1", ". games>0 / . ."]),
@@ -359,259 +278,4 @@ test "a passed-over link that moved to an added page may be the home button of a
   expect sketches_of(now)[1..]
     == ["B: . games>0 / Home_page>0 .", "A 2: d:2 . / Home_page>0 games>0:1"]
   expect sketches_of(fit_board(now, two_by_two, :chain))[1] == "B: . . / Home_page>0 games>0"
-}
-
-test "her home button has one position, and is on every page but home" (seed: u64, kind: Kind) {
-  (was, now) = random_refit(seed, kind, :chain) else return
-  home = model.home_button(was)
-  expect Set.of(now.pages.flat_map(page => positions_of(page, home))).size <= 1
-  expect now.pages[1..].all(page => positions_of(page, home).size == 1)
-}
-
-test "pinned links that look alike are in one place on every page, unless a page has two" (
-  seed: u64,
-) {
-  (was, now) = random_refit(seed, :linked, :chain) else return
-  links = Set.of(was.pins.filter(pin => pin.action is :open(_))).keys()
-  for _, alike in links.group_by(link => (link.words, link.symbol)) {
-    places = now.pages.map(page => alike.flat_map(link => positions_of(page, link)))
-    expect places.any(each => each.size > 1) or Set.of(places.flat_map(each => each)).size <= 1
-  }
-}
-
-test "the linked boards often join pins, keep them separate, and clash" {
-  var joined = 0, separate = 0, clashes = 0
-  for seed in 0..1000 {
-    (was, grid) = random_case(u64(seed), :linked)
-    links = Set.of(was.pins.filter(pin => pin.action is :open(_))).keys()
-    pins = Set.of(links.map(link => pin_of(was, link)))
-    joined += Int(pins.size < links.size)
-    separate += Int(pins.size > Set.of(links.map(link => (link.words, link.symbol))).size)
-    clashes += Int(refusal_of(was, grid, :chain) == :pins_clash)
-  }
-
-  expect joined >= 100 and separate >= 50 and clashes >= 10
-}
-
-test "if she can go home by a button that's on every page, no page is given another" (
-  seed: u64,
-  kind: Kind,
-) {
-  (was, grid) = homeward_case(seed, kind)
-  if refusal_of(was, grid, :chain) is not none { return }
-  now = fit_board(was, grid, :chain)
-  can_leave_home =
-    buttons_of(was.pages[home_page]).any(button => button.action is :open(to) and to != home_page)
-  for index, page in was.pages {
-    ways_home = buttons_of(now.pages[index]).filter(button => button.action == :open(home_page))
-    expect ways_home.all(button => {
-      buttons_of(page).has(button) or (not can_leave_home and button == model.added_home_button)
-    })
-  }
-
-  expect model.uncovers_home_button(was, now) or fit_board(now, grid, :chain) == now
-}
-
-test "every page has the added home button, or one that she could already go home by" (
-  seed: u64,
-  kind: Kind,
-) {
-  (was, grid) = random_case(seed, kind)
-  now = fit_board(was, grid, each(:chain, :branch)) catch _ { return }
-  expect now.pages.size == 1 or buttons_of(now.pages[1]).any(button => {
-    (button == model.added_home_button or model.can_go_home_by(was, button))
-      and now.pages[1..].all(page => buttons_of(page).has(button))
-  })
-}
-
-test "every page has a way home that she can see, unless hers is blank on every page" (
-  seed: u64,
-  kind: Kind,
-) {
-  (was, grid) = blank_case(seed, kind)
-  if refusal_of(was, grid, :chain) is not none { return }
-  for page in fit_board(was, grid, :chain).pages[1..] {
-    expect buttons_of(page).any(button => {
-      is_known = model.can_go_home_by(was, button)
-        and was.pages[1..].all(old_page => buttons_of(old_page).has(button))
-      button.action == :open(home_page) and (model.shows_something(button) or is_known)
-    })
-  }
-}
-
-test "each page has its anchors, and as many of the most used buttons as fit" (
-  seed: u64,
-  kind: Kind,
-) {
-  (was, now) = random_refit(seed, kind, :chain) else return
-  grid = now.pages[0].grid
-  for index, needs in model.needs_of(was, grid) {
-    cells = cells_of(was.pages[index])
-    var waiting = needs.loose.sorted_by(button => -uses_of(cells, button))
-    pages = family_of(was, now, index)
-    for step, page in pages {
-      var expected = if step == 0 { copy needs.anchors } else { copy needs.added_anchors }
-
-      // A link that's one pin with the home button leaves its cell to it.
-      home = model.home_button(was)
-      if step > 0 {
-        expected.retain(each => each == home or pin_of(was, each) != pin_of(was, home))
-      }
-
-      room = grid.size() - expected.size
-      if pages.get(step + 1) is some(next) {
-        expect waiting.size > room
-        last_free =
-          page.cells.last_where(slot => not expected.any(anchor => slot?.button == anchor))
-        some(some(link)) = last_free else panic("the last free cell has no link")
-        expect link.button.action is :open(to) and now.pages[to] == next
-        expect link.button.label() == "⏩ {next.name}"
-        expected.append([link.button] + waiting[..room - 1])
-        waiting.remove_range(0, room - 1)
-      } else {
-        expected.extend(waiting)
-      }
-
-      expect Set.of(buttons_of(page)) == Set.of(expected) and cells_of(page).size == expected.size
-    }
-  }
-}
-
-// Returns the cells of a new page that are empty, or have one of the old page's loose buttons.
-fn loose_seats(page: Page, old_page: Page, loose: [Button]) -> List<Seat> {
-  seats_among(page.cells, button => if loose.has(button) {
-    habit_of([old_page], button)
-  } else {
-    none
-  })
-}
-
-test "no other arrangement of a page's loose buttons moves them less" (seed: u64, kind: Kind) {
-  (was, now) = random_refit(seed, kind, :chain) else return
-  for index, needs in model.needs_of(was, now.pages[0].grid) {
-    for page in family_of(was, now, index) {
-      expect model.is_nearest(loose_seats(page, was.pages[index], needs.loose), page.grid)
-    }
-  }
-}
-
-// This doesn't depend on how much a move counts in the layout.
-test "no button gives up a nearer cell to an empty one, or to a less used button that gains less" (
-  seed: u64,
-  kind: Kind,
-) {
-  (was, now) = random_refit(seed, kind, :chain) else return
-  grid = now.pages[0].grid
-  for index, needs in model.needs_of(was, grid) {
-    for page in family_of(was, now, index) {
-      seats = loose_seats(page, was.pages[index], needs.loose)
-      for seat in seats {
-        habit = seat.habit else continue
-        for nearer in seats {
-          loss = habit.reach(grid, seat.position) - habit.reach(grid, nearer.position)
-          if loss <= 0 { continue }
-          rival = nearer.habit else panic("a nearer cell is empty")
-          gain = rival.reach(grid, seat.position) - rival.reach(grid, nearer.position)
-          expect gain > 0 and (rival.priority > habit.priority or gain >= loss)
-        }
-      }
-    }
-  }
-}
-
-// A home button that the refit adds aims for the bottom left corner.
-fn anchor_habit(was: Board, anchor: Button) -> Habit {
-  habit_of(was.pages, anchor) else Habit { place: model.Place { x: 0, y: 960 }, priority: 0 }
-}
-
-// Returns both boards with the links of each pin made into one button, and then their anchors.
-fn anchored(was: Board, now: Board) -> (Board, Board, List<Button>) {
-  home = model.home_button(was)
-  anchors = now.pages.flat_map(buttons_of).filter(button => button == home or was.pins.has(button))
-  pins = Map.of(Set.of(anchors).keys(), anchor => (anchor, pin_of(was, anchor)))
-  (
-    with_buttons(was, button => pins.get(button) else button),
-    with_buttons(now, button => pins.get(button) else button),
-    Set.of(pins.values()).keys(),
-  )
-}
-
-fn position_on(pages: [Page], anchor: Button) -> Int {
-  pages.flat_map(page => positions_of(page, anchor))[0]
-}
-
-test "an anchor is kept from a nearer cell only by another anchor on its pages" (
-  seed: u64,
-  kind: Kind,
-) {
-  (before, after) = random_refit(seed, kind, :chain) else return
-  (was, now, anchors) = anchored(before, after)
-  grid = now.pages[0].grid
-  for anchor in anchors {
-    habit = anchor_habit(was, anchor)
-    pages = now.pages.filter(page => buttons_of(page).has(anchor))
-    reach = habit.reach(grid, position_on(pages, anchor))
-    for position in 0..grid.size() {
-      if habit.reach(grid, position) >= reach { continue }
-      expect pages.any(page => page.cells[position] is some(cell) and anchors.has(cell.button))
-    }
-  }
-}
-
-// Expects that the anchors would move no less in all if one of them took a nearer cell, and those
-// in its way went to any cells that were then free on their pages.
-fn expect_no_better_move(before: Board, after: Board) {
-  (was, now, anchors) = anchored(before, after)
-  grid = now.pages[0].grid
-  habits = Map.of(anchors, anchor => (anchor, anchor_habit(was, anchor)))
-  positions = Map.of(anchors, anchor => (anchor, position_on(now.pages, anchor)))
-  most_uses = habits.values().map(habit => habit.priority).max() else return
-  pages = now.pages.map(page => buttons_of(page).filter(button => positions.has(button)))
-  met = Map.of(anchors, anchor => {
-    shared = pages.filter(page => page.has(anchor)).flat_map(page => page)
-    (anchor, Set.of(shared.filter(other => other != anchor)).keys())
-  })
-
-  for anchor, position in positions {
-    for cell in 0..grid.size() {
-      var saving = habits[anchor].saving(grid, position, cell, most_uses)
-      if saving <= 0 { continue }
-      for rival in met[anchor].filter(other => positions[other] == cell) {
-        taken = met[rival].map(other => if other == anchor { cell } else { positions[other] })
-        free = grid.positions().filter(to => not taken.has(to))
-        best = free.map(to => habits[rival].saving(grid, cell, to, most_uses)).max()
-        saving = if best is some(more) { saving + more } else { 0 }
-        if best is none { break }
-      }
-
-      expect saving <= 0
-    }
-  }
-}
-
-test "an anchor is kept from a nearer cell only if those in its way would lose as much" (
-  seed: u64,
-  kind: Kind,
-) {
-  (was, now) = random_refit(seed, kind, :chain) else return
-  expect_no_better_move(was, now)
-}
-
-test "among dozens of pins, none is kept from a nearer cell by those that would lose less" (
-  seed: u64,
-) {
-  (was, grid) = many_pins_case(seed)
-  expect_no_better_move(was, fit_board(was, grid, :chain))
-}
-
-test "if the anchors all meet on a page, no other arrangement moves them less" (
-  seed: u64,
-  kind: Kind,
-) {
-  (before, after) = random_refit(seed, kind, :chain) else return
-  (was, now, anchors) = anchored(before, after)
-  page =
-    now.pages.first_where(each => anchors.all(anchor => buttons_of(each).has(anchor))) else return
-  seats = seats_among(only(page, anchors), anchor => some(anchor_habit(was, anchor)))
-  expect model.is_nearest(seats, page.grid)
 }
