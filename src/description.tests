@@ -1,4 +1,4 @@
-fn with_buttons(buttons: Str) -> Text {
+fn one_page_of(buttons: Str) -> Text {
   `{"pages": [{"name": "Home", "grid": "2x2", "buttons": [` + buttons + "]}]}"
 }
 
@@ -10,7 +10,7 @@ fn problem(source: Str) -> Text {
 test "buttons go in their cells, with their links and pins" {
   phrase = `{"row": 2, "column": 1, "words": "hi", "symbol": "👋", "uses": 7, "pinned": true}`
   link = `{"row": 1, "column": 2, "words": "again", "opens": "Home"}`
-  packed = to_board(with_buttons("{phrase}, {link}"))
+  packed = to_board(one_page_of("{phrase}, {link}"))
   hi = Button { words: "hi", symbol: "👋", action: :say }
   again = Button { words: "again", symbol: "", action: :open(0) }
   expect packed.pins == [hi]
@@ -23,11 +23,11 @@ test "a mistake is named" {
   page = `{"name": "A", "grid": "1x1", "buttons": []}`
   expect problem(`{"pages": []}`) == "there are no pages"
   expect problem("\{\"pages\": [{page}, {page}]}") == `two pages are named "A"`
-  expect problem(with_buttons("{hi}, {hi}")) == `"hi" on page "Home" is on top of another button`
-  expect problem(with_buttons(`{"row": 1, "column": 3, "words": "hi"}`))
+  expect problem(one_page_of("{hi}, {hi}")) == `"hi" on page "Home" is on top of another button`
+  expect problem(one_page_of(`{"row": 1, "column": 3, "words": "hi"}`))
     == `"hi" on page "Home" is outside the 2x2 grid`
-  expect problem(with_buttons(`{"row": 1, "column": 1, "words": "hi", "opens": "Food"}`))
+  expect problem(one_page_of(`{"row": 1, "column": 1, "words": "hi", "opens": "Food"}`))
     == `"hi" on page "Home" opens a page that isn't there`
-  expect problem(with_buttons(`{"row": 1, "column": 1, "words": "hi", "pined": true}`))
+  expect problem(one_page_of(`{"row": 1, "column": 1, "words": "hi", "pined": true}`))
     .contains("pined")
 }

@@ -2,12 +2,16 @@
 import ./board { Button, Cell }
 import ./samples { sketch_board, sketches_of, with_buttons }
 
+const one_by_three = Grid { rows: 1, columns: 3 }
+const one_by_four = Grid { rows: 1, columns: 4 }
 const two_by_two = Grid { rows: 2, columns: 2 }
 const two_by_three = Grid { rows: 2, columns: 3 }
 
 fn fitted(sketches: [Str], grid: NewGrid, pins: Str = "") -> List<Text> {
   sketches_of(fit_board(sketch_board(sketches, pins), grid, :chain))
 }
+
+// ## Chains
 
 test "a home page that just fits gets nothing added" {
   expect fitted(["a . b / . . . / c . d"], two_by_two, pins: "a b c d") == ["A: a b / c d"]
@@ -20,6 +24,28 @@ test "the least used buttons move to a chain of added pages" {
     "A 3: f:4 g:3 / Home_page>0 h:2",
   ]
 }
+
+test "copies on one page become one button, if the file can hold their count" {
+  expect fitted(["a:1 a:2"], one_by_three) == ["A: . . a:3"]
+  expect fitted(["a:4294967295 a:1"], two_by_two) fails :too_many_uses("a")
+}
+
+test "an added page doesn't take the name of another" {
+  var sample = sketch_board(["a b c d e b>1", "f"])
+  sample.pages[1].name = "A 2"
+  expect fit_board(sample, two_by_two, :chain).pages.map(page => page.name) == ["A", "A 2", "A 3"]
+}
+
+test "a link to an added page doesn't look like one of her buttons" {
+  var sample = sketch_board(["a b c d e b>1", "f top>0"])
+  (symbol, words) = each(("⏩", "A 2"), ("", "⏩ A 2"))
+  sample.pages[1].cells[1] = Cell { button: Button { words, symbol, action: :open(0) }, uses: 0 }
+  now = fit_board(sample, two_by_two, :chain)
+  expect now.pages.map(page => page.name) == ["A", "B", "A 3"]
+  expect fit_board(now, two_by_two, :chain) == now
+}
+
+// ## The home button
 
 test "a page with no way home gets her own home button, in its usual place" {
   expect fitted(["b>1 c>2", "tea top>0:4 / . .", "a . / b c"], two_by_two)[1..]
@@ -53,6 +79,19 @@ test "nor is one that only the home page has, even if there's no other page" {
   expect fitted(["a:4 b:3 c:2 / d:1 . games>0"], two_by_two)
     == ["A: a:4 c:2 / b:3 A_2>1", "A 2: d:1 . / Home_page>0 games>0"]
 }
+
+test "a passed-over link that moved to an added page may be the home button of a second refit" {
+  now = fit_board(
+    sketch_board(["a:4 b:3 c:2 / d:2 . games>0:1", ". games>0 / . ."]),
+    two_by_two,
+    :chain,
+  )
+  expect sketches_of(now)[1..]
+    == ["B: . games>0 / Home_page>0 .", "A 2: d:2 . / Home_page>0 games>0:1"]
+  expect sketches_of(fit_board(now, two_by_two, :chain))[1] == "B: . . / Home_page>0 games>0"
+}
+
+// ## Pins
 
 test "a pin has one position, even if it had several, and is repeated on added pages" {
   sketches = ["yes:9 a:6 b:5 c:4 / d:3 e:2 . b>1:7", "f . / . yes:1"]
@@ -90,29 +129,10 @@ test "the home button and a pin don't end up in each other's places" {
   expect fitted(sketches, two_by_three, pins: "a b c d")[1] == "B: . a:10 . / top>0:50 d:10 b:1"
 }
 
-test "an added page doesn't take the name of another" {
-  var sample = sketch_board(["a b c d e b>1", "f"])
-  sample.pages[1].name = "A 2"
-  expect fit_board(sample, two_by_two, :chain).pages.map(page => page.name) == ["A", "A 2", "A 3"]
-}
-
-test "a link to an added page doesn't look like one of her buttons" {
-  var sample = sketch_board(["a b c d e b>1", "f top>0"])
-  (symbol, words) = each(("⏩", "A 2"), ("", "⏩ A 2"))
-  sample.pages[1].cells[1] = Cell { button: Button { words, symbol, action: :open(0) }, uses: 0 }
-  now = fit_board(sample, two_by_two, :chain)
-  expect now.pages.map(page => page.name) == ["A", "B", "A 3"]
-  expect fit_board(now, two_by_two, :chain) == now
-}
-
 test "pins that can't fit are refused" {
   expect fitted(["a b c d e"], two_by_two, pins: "a b c d") fails :crowded("A", 5)
   expect fitted(["b>1", "a b c d"], two_by_two, pins: "a b c d") fails :crowded("B", 5)
-  expect fitted(
-    ["b>1", "a b", "b c", "a c"],
-    Grid { rows: 1, columns: 3 },
-    pins: "a b c",
-  ) fails :pins_clash
+  expect fitted(["b>1", "a b", "b c", "a c"], one_by_three, pins: "a b c") fails :pins_clash
 }
 
 test "pins that are on one old page each don't make the search give up" {
@@ -136,14 +156,7 @@ test "a pin that meets three others gets a cell, however many pins are on other 
   expect fitted(sketches.map(sketch => sketch[..]), two_by_two, pins) succeeds
 }
 
-test "copies on one page become one button, if the file can hold their count" {
-  expect fitted(["a:1 a:2"], Grid { rows: 1, columns: 3 }) == ["A: . . a:3"]
-  expect fitted(["a:4294967295 a:1"], two_by_two) fails :too_many_uses("a")
-}
-
 // ## Pinned links that look alike
-
-const one_by_four = Grid { rows: 1, columns: 4 }
 
 test "look-alike pins aim for the page where they're used most, or on a tie the earlier" {
   pins = "back>1 back>2"
@@ -209,8 +222,6 @@ test "links with other symbols don't look alike, even if their labels read the s
 
 // ## Branches
 
-const one_by_three = Grid { rows: 1, columns: 3 }
-
 fn branched(sketches: [Str], grid: NewGrid, pins: Str = "") -> List<Text> {
   sketches_of(fit_board(sketch_board(sketches, pins), grid, :branch))
 }
@@ -267,15 +278,4 @@ test "a link may weigh more than a file can count, and a refusal names the same 
   sketches = ["a b c:{most} c:2 b>1:{most} b>1:1", "x:{most} y:{most}"]
   expect fitted(sketches.map(each => each[..]), one_by_three) fails :too_many_uses("c")
   expect branched(sketches.map(each => each[..]), one_by_three) fails :too_many_uses("c")
-}
-
-test "a passed-over link that moved to an added page may be the home button of a second refit" {
-  now = fit_board(
-    sketch_board(["a:4 b:3 c:2 / d:2 . games>0:1", ". games>0 / . ."]),
-    two_by_two,
-    :chain,
-  )
-  expect sketches_of(now)[1..]
-    == ["B: . games>0 / Home_page>0 .", "A 2: d:2 . / Home_page>0 games>0:1"]
-  expect sketches_of(fit_board(now, two_by_two, :chain))[1] == "B: . . / Home_page>0 games>0"
 }

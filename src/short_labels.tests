@@ -57,22 +57,6 @@ table Piece  | text: Str  | shown: Str?                             | width: Int
   direction  | "\u{200f}" | ""                                      | 0
 }
 
-type Lead = Int where 20 <= it <= 40
-
-test "the table shows as much of any phrase as fits, and no more" (lead: Lead, rest: List<Piece>) {
-  pieces = List.filled(lead, Piece.letter) + rest
-  is_cut = pieces.sum(piece => piece.width) > 40
-  var expected = "", width = 0
-  for piece in pieces {
-    width += piece.width
-    if is_cut and width > 39 { break }
-    expected.add(piece.shown else piece.text)
-  }
-
-  if is_cut { expected.add("…") }
-  expect shown_of(phrase(pieces.map(piece => piece.text).join(""))) == expected
-}
-
 fn text_of(pieces: [Piece]) -> Text { pieces.map(piece => piece.text).join("") }
 
 fn width_of(pieces: [Piece]) -> Int { pieces.sum(piece => piece.width) }
@@ -87,6 +71,14 @@ fn start_of(pieces: [Piece], columns: Int) -> Text {
   }
 
   start
+}
+
+type Lead = Int where 20 <= it <= 40
+
+test "the table shows as much of any phrase as fits, and no more" (lead: Lead, rest: List<Piece>) {
+  pieces = List.filled(lead, Piece.letter) + rest
+  expected = if width_of(pieces) <= 40 { start_of(pieces, 40) } else { "{start_of(pieces, 39)}…" }
+  expect shown_of(phrase(text_of(pieces))) == expected
 }
 
 // Any text is repeated a few times, so that it's often wide.
