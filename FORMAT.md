@@ -15,3 +15,6 @@ A *u32* is four bytes, with the highest first.
 
 A symbol is an emoji, or the name of a picture on her device. Buttons with the same words, symbol
 and action are the same button, so one that's among the pins is pinned on every page that has it.
+
+Every link on a page has to open a page that's there. The pins aren't checked in that way, so a pin
+for a link to a missing page is accepted, and pins any link that a refit adds just like it.
