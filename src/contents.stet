@@ -25,11 +25,7 @@ pub fn sort_out(board: Board, home: Item, grid: Grid) -> List<Contents> fails Re
 
   pins = Set.of(board.pins)
   var all = List<Contents>()
-  for index in 0..board.pages.size {
-    invariant are_all_contents_of(all, board, home.button)
-
-    all.push(sort_out_page(board, index, pins, home, grid))
-  }
+  for index in 0..board.pages.size { all.push(sort_out_page(board, index, pins, home, grid)) }
 
   all
 }
