@@ -50,54 +50,69 @@ pub fn phrases_in_reach(board: Board) -> Map<Button, Nearest> {
   nearest_copies(board, walk(board))
 }
 
-// The walk has the nearest pages first, so the first copy that it meets of a phrase is the nearest.
+// Of equally near copies, it takes the one whose route comes first in reading order.
 pub fn nearest_copies(board: Board, walk: Walk) -> Map<Button, Nearest> {
-  proved require walk.depths.size == board.pages.size and is_by_depth(walk.order, walk.depths)
-  claim every phrase, nearest in result { is_copy_of(phrase, nearest, board, walk) }
+  proved require walk.depths.size == board.pages.size
+  claim every phrase, nearest in result { is_copy_of(phrase, nearest, board, walk.depths) }
   claim every phrase: Button, page: Size {
-    if walk.order.has(page) and phrase.action is :say and has_button(board.pages[page], phrase) {
-      result.get(phrase) is some(nearest) and nearest.presses <= depth_of(walk.depths, page) + 1
+    if page < board.pages.size {
+      is_as_near(result, phrase, board.pages[page], walk.depths[page])
     }
   }
 
-  var found = Map<Button, Nearest>()
-  for done, page in walk.order {
-    invariant every phrase, nearest in found {
-      is_copy_of(phrase, nearest, board, walk) and walk.order[..done].has(nearest.spot.page)
-    }
+  var turns = List<Size>.filled(board.pages.size, 0)
+  for turn, page in walk.order { turns[page] = turn }
 
-    invariant every phrase: Button, i: Size {
-      if i < done and phrase.action is :say and has_button(board.pages[walk.order[i]], phrase) {
-        found.get(phrase) is some(nearest)
-          and nearest.presses <= depth_of(walk.depths, walk.order[i]) + 1
+  // On a large board, it's slower to take the pages in the walk's order than as they lie in memory.
+  var found = Map<Button, Nearest>()
+  for page in 0..board.pages.size {
+    invariant every phrase, nearest in found { is_copy_of(phrase, nearest, board, walk.depths) }
+    invariant every phrase: Button, done: Size {
+      if done < page {
+        is_as_near(found, phrase, board.pages[done], walk.depths[done])
       }
     }
 
-    depth = walk.depths[page] else panic("a page in the walk's order has a depth")
-    record_phrases(edit found, board, page, depth + 1)
+    if walk.depths[page] is some(depth) {
+      record_phrases(edit found, board, page, depth + 1, turns)
+    }
   }
 
   found
 }
 
-// Records where each phrase first is on the page, unless it's been found already.
-fn record_phrases(edit found: Map<Button, Nearest>, board: Board, page: Size, presses: Int) {
+// Records where each phrase first is on the page, unless a nearer copy has been found. `turns` has
+// each page's index in the walk's order, which breaks a tie.
+fn record_phrases(
+  edit found: Map<Button, Nearest>,
+  board: Board,
+  page: Size,
+  presses: Int,
+  turns: [Size],
+) {
   require page < board.pages.size
-  claim every phrase, nearest in old found { found.get(phrase) == nearest }
+  claim every phrase, earlier in old found {
+    found.get(phrase) is some(nearest) and nearest.presses <= earlier.presses
+  }
+
   claim every phrase, nearest in found {
-    (old found).has(phrase)
+    (old found).get(phrase) == nearest
       or (nearest.spot.page == page
         and nearest.presses == presses
         and is_phrase_at(board, nearest.spot, phrase))
   }
 
   claim every phrase: Button {
-    if phrase.action is :say and has_button(board.pages[page], phrase) { found.has(phrase) }
+    if phrase.action is :say and has_button(board.pages[page], phrase) {
+      found.get(phrase) is some(nearest) and nearest.presses <= presses
+    }
   }
 
   for position, slot in board.pages[page].cells {
     if slot is some(cell) and cell.button.action is :say {
-      _ = found.get_or_insert(cell.button, Nearest { spot: Spot { page, position }, presses })
+      here = Nearest { spot: Spot { page, position }, presses }
+      edit nearest = found.get_or_insert(cell.button, here)
+      if (presses, turns[page]) < (nearest.presses, turns[nearest.spot.page]) { nearest = here }
     }
   }
 }
@@ -202,10 +217,20 @@ fn follow_links(
 // ## Why the routes are right
 
 // The phrase is at that spot, and takes one press more than the spot's page does.
-spec fn is_copy_of(phrase: Button, nearest: Nearest, board: Board, walk: Walk) -> Bool {
+spec fn is_copy_of(phrase: Button, nearest: Nearest, board: Board, depths: [Int?]) -> Bool {
   is_phrase_at(board, nearest.spot, phrase)
-    and walk.order.has(nearest.spot.page)
-    and nearest.presses == depth_of(walk.depths, nearest.spot.page) + 1
+    and nearest.spot.page < depths.size
+    and depths[nearest.spot.page] is some(depth)
+    and nearest.presses == depth + 1
+}
+
+// If she can say the phrase on this page, which has that depth, the copy that's found is as near.
+spec fn is_as_near(found: Map<Button, Nearest>, phrase: Button, page: Page, depth: Int?) -> Bool {
+  if depth is some(links) and phrase.action is :say and has_button(page, phrase) {
+    found.get(phrase) is some(nearest) and nearest.presses <= links + 1
+  } else {
+    true
+  }
 }
 
 pub spec fn is_phrase_at(board: Board, spot: Spot, phrase: Button) -> Bool {
