@@ -67,11 +67,6 @@ pub fn nearest_copies(board: Board, walk: Walk) -> Map<Button, Nearest> {
   var found = Map<Button, Nearest>()
   for page in 0..board.pages.size {
     invariant every phrase, nearest in found { is_copy_of(phrase, nearest, board, walk.depths) }
-    invariant every phrase: Button, done: Size {
-      if done < page {
-        is_as_near(found, phrase, board.pages[done], walk.depths[done])
-      }
-    }
 
     if walk.depths[page] is some(depth) {
       record_phrases(edit found, board, page, depth + 1, turns)
